@@ -1,0 +1,68 @@
+// Handles one connection: it runs the player's commands, and sends them their notices.
+import net
+import shared_state
+import tasks
+import server/listener
+import ./command
+import ./hall { PlayerId, Shared }
+import ./screen
+
+const max_line_size = 256
+
+pub const options: listener.Options = listener.Options {
+  idle_timeout: 30m,
+  shutdown_timeout: 4s,
+  files_per_connection: 0,
+  limits: tasks.Limits { cpu: :per_slice(10s), memory: 1 << 20 },
+}
+
+// However the connection ends, even in a panic, its Guest is dropped and leaves the hall.
+unique type Guest { id: PlayerId } cleanup leave(id)
+
+fn leave(id: PlayerId) { shared_state.change(Shared, (state, _) => state.leave(id)) }
+
+pub fn handle_connection(edit connection: listener.Connection) {
+  guest = Guest { id: shared_state.change(Shared, (state, _) => state.enter()) }
+  id = guest.id
+  connection.send(screen.welcome)
+  loop {
+    for notice in shared_state.change(Shared, (state, _) => state.take_notices(id)) {
+      connection.send(screen.notice_text(notice))
+    }
+
+    line = next_line(edit connection, id) else continue
+    if line.trim().is_empty() { continue }
+
+    // People type these lines, so a slip doesn't close the connection.
+    match command.parse(line) {
+      some(:play(word)) => shared_state.change(Shared, (state, tx) => state.play(edit tx, id, word))
+      some(:help) => connection.send(screen.help)
+      some(:quit) => return connection.send("Goodbye.\n")
+      none => connection.send(screen.not_a_command)
+    }
+  }
+}
+
+// Returns none if a notice comes first, or if the line was too long to be a command.
+fn next_line(edit connection: listener.Connection, id: PlayerId) -> List<u8>? {
+  connection.mark_idle()  // A shutdown doesn't wait for a connection that is between commands.
+  connection.read_line_or(
+    max_line_size,
+    hall.doorbell(id),
+    () => shared_state.read(Shared, state => state.has_notices(id)),
+  ) catch :too_long {
+    connection.skip_line()
+    connection.send(screen.not_a_command)
+    none
+  }
+}
+
+// The listener calls this whenever a connection ends, unless handle_connection returned normally.
+pub fn send_goodbye(socket: net.Conn, reason: listener.EndReason) {
+  match reason {
+    :full => _ = Net.write(socket, "The server is full. Try again later.\n")
+    :draining => _ = Net.write(socket, "The server is shutting down. Goodbye.\n")
+    :idle => _ = Net.write(socket, "You've been quiet for a long time. Goodbye.\n")
+    :too_long | :stopped(_) | :closed | :aborted => {}
+  }
+}
