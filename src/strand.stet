@@ -1,0 +1,96 @@
+// The one strand of yarn. It's never cut: it runs through the outside knitter's pieces, oldest
+// first, then through the ball, and then back out through the center knitter's pieces.
+import ./yarn { Color, End, Piece, Purpose }
+
+pub type Strand {
+  pub readonly original: ProofOnly<List<Color>>,  // as it was dealt, from the outside in
+  pub readonly ball: List<Color>,                 // what's left of it, from the outside in
+  pub readonly outside: List<Piece> = [],
+  pub readonly center: List<Piece> = [],
+}
+  // Every stitch is in exactly one place, with its color, and in its original order.
+  claim joined(@outside) + @ball + joined(@center).reversed() == @original
+  claim every method { @original == old @original }
+
+spec fn joined(pieces: [Piece]) -> [Color] {
+  last = pieces.last() else return []
+  joined(pieces[..pieces.size - 1]) + last.colors
+}
+
+// The ball as the knitter at `end` will pull it.
+pub spec fn ball_from(strand: Strand, end: End) -> [Color] {
+  if end == :outside { strand.ball } else { strand.ball.reversed() }
+}
+
+pub fn Strand.new(colors: [Color]) -> Strand {
+  claim result.original == colors and result.ball == colors
+  claim result.outside.is_empty() and result.center.is_empty()
+
+  Strand { original: proof_only(colors), ball: copy colors }
+}
+
+// What the knitter at `end` has pulled, oldest first.
+pub fn Strand.pieces(self, end: End) -> [Piece] {
+  if end == :outside { @outside } else { @center }
+}
+
+// The next `length` stitches at `end`, or all that are left if there are fewer.
+pub fn Strand.peek(self, end: End, length: Size) -> List<Color> {
+  claim result == ball_from(self, end)[..min(length, @ball.size)]
+
+  match end {
+    :outside => copy @ball.first_items(length)
+    :center => @ball.last_items(length).reversed()
+  }
+}
+
+pub fn Strand.pull(edit self, end: End, purpose: Purpose, length: Size) {
+  require length <= @ball.size
+
+  spec pulled = Piece { purpose, colors: ball_from(old self, end)[..length] }
+  claim @pieces(end) == (old self).pieces(end) + [pulled]
+  claim @pieces(yarn.other(end)) == (old self).pieces(yarn.other(end))
+  claim @ball.size == (old @ball).size - length
+
+  piece = Piece { purpose, colors: @peek(end, length) }
+  match end {
+    :outside => {
+      @ball.remove_range(0, length)
+      @outside.push(piece)
+    }
+    :center => {
+      @ball.truncate(@ball.size - length)
+      @center.push(piece)
+    }
+  }
+}
+
+// Puts the newest `count` pieces at `end` back on the ball.
+pub fn Strand.unravel(edit self, end: End, count: Size) {
+  require count <= @pieces(end).size
+
+  spec kept = (old self).pieces(end).size - count
+  claim @pieces(end) == (old self).pieces(end)[..kept]
+  claim @pieces(yarn.other(end)) == (old self).pieces(yarn.other(end))
+
+  // The knitter will pull the same colors again, in the same order, and then the rest of the ball.
+  claim ball_from(self, end) == joined((old self).pieces(end)[kept..]) + ball_from(old self, end)
+
+  match end {
+    :outside => @ball = colors_of(@outside.split_off(@outside.size - count)) + @ball
+    :center => @ball += colors_of(@center.split_off(@center.size - count)).reversed()
+  }
+}
+
+fn colors_of(pieces: [Piece]) -> List<Color> {
+  claim result == joined(pieces)
+
+  var colors = List<Color>()
+  for at, piece in pieces {
+    invariant colors == joined(pieces[..at])
+
+    colors.extend(piece.colors)
+  }
+
+  colors
+}
