@@ -1,0 +1,56 @@
+// Patterns, and what a knitter's work scores against them. No score is stored: it's worked out from
+// the pieces, so unraveling a row takes back its points.
+import ./yarn { Color, Garment, Piece, rows_of, rows_per_stripe }
+
+pub const garment_bonus = 5  // for a garment whose stripes all score
+
+// The colors that each stripe of a garment allows.
+pub data Pattern { garment: Garment, stripes: List<List<Color>> }
+  where stripes.size == garment.stripe_count
+
+pub fn row_matches(row: [Color], allowed: [Color]) -> Bool {
+  claim result == every stitch in row { allowed.has(stitch) }
+
+  row.all(stitch => allowed.has(stitch))
+}
+
+// Both rows of the stripe are knitted, and neither has a stitch in a color that it doesn't allow.
+spec fn is_flawless(rows: [Piece], stripe: Int, allowed: [Color]) -> Bool {
+  0 <= stripe
+    and 2 * stripe + 1 < rows.size
+    and (every stitch in rows[2 * stripe].colors { allowed.has(stitch) })
+    and (every stitch in rows[2 * stripe + 1].colors { allowed.has(stitch) })
+}
+
+// `rows` are the rows of this pattern's garment.
+pub fn Pattern.stripe_scores(self, rows: [Piece], stripe: Size) -> Bool {
+  require stripe < @stripes.size
+  claim result == is_flawless(rows, stripe, @stripes[stripe])
+
+  first = stripe * rows_per_stripe
+  end = first + rows_per_stripe
+  end <= rows.size and rows[first..end].all(row => row_matches(row.colors, @stripes[stripe]))
+}
+
+spec fn flawless_stripes(pattern: Pattern, rows: [Piece], among_first: Int) -> Int {
+  range_list(0, among_first)
+    .count(stripe => is_flawless(rows, stripe, pattern.stripes.get(stripe) else []))
+}
+
+pub fn Pattern.score(self, pieces: [Piece]) -> Int {
+  spec flawless = flawless_stripes(self, rows_of(pieces, @garment), @stripes.size)
+  claim result == flawless * @garment.points + if flawless == @stripes.size { 5 } else { 0 }
+
+  // Waste, and the rows of other garments, never earn this pattern's points.
+  claim if not pieces.any(piece => piece.purpose == :row(@garment)) { result == 0 }
+
+  rows = rows_of(pieces, @garment)
+  var scoring = 0
+  for stripe in 0..@stripes.size {
+    invariant scoring == flawless_stripes(self, rows, stripe)
+
+    if @stripe_scores(rows, stripe) { scoring += 1 }
+  }
+
+  scoring * @garment.points + if scoring == @stripes.size { garment_bonus } else { 0 }
+}
