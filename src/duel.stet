@@ -1,0 +1,103 @@
+// The rules of one duel. Its fields are private, because they hold what the knitters mustn't see.
+import ./pattern { Pattern }
+import ./strand { Strand }
+import ./yarn { Color, End, Garment, other, rows_of }
+
+pub const max_wind = 6
+pub const unravels_per_duel = 3
+
+pub type Move = knit(Garment) | wind(stitches: Int) | unravel(pieces: Int)
+
+pub type Refusal =
+  | duel_is_over
+  | not_your_turn
+  | garment_is_finished
+  | too_little_yarn
+  | bad_wind_length
+  | no_unravels_left
+  | bad_piece_count
+
+data Knitter { patterns: List<Pattern>, unravels_left: Size = unravels_per_duel }
+
+pub type Duel { strand: Strand, outside: Knitter, center: Knitter, turn: End = :outside }
+  // The strand and the patterns stay the ones that were dealt.
+  claim every method {
+    @strand.original == old @strand.original
+      and @outside.patterns == old @outside.patterns
+      and @center.patterns == old @center.patterns
+  }
+
+pub fn Duel.new(colors: [Color], outside: [Pattern], center: [Pattern]) -> Duel {
+  claim result.strand.original == colors
+
+  Duel {
+    strand: Strand.new(colors),
+    outside: Knitter { patterns: copy outside },
+    center: Knitter { patterns: copy center },
+  }
+}
+
+fn Duel.knitter(self, end: End) -> read Knitter {
+  if end == :outside { @outside } else { @center }
+}
+
+fn Duel.is_over(self) -> Bool { @strand.ball.is_empty() }
+
+// Returns none if the move is allowed. A row that doesn't match is allowed, so a refusal says
+// nothing about colors that are out of sight.
+fn Duel.refusal(self, end: End, move: Move) -> Refusal? {
+  if @is_over() { return :duel_is_over }
+  if end != @turn { return :not_your_turn }
+
+  pieces = @strand.pieces(end)
+  left = @strand.ball.size
+  match move {
+    :knit(garment) if rows_of(pieces, garment).size >= garment.row_count() => :garment_is_finished
+    :knit(garment) if garment.width > left => :too_little_yarn
+    :wind(stitches) if not 1 <= stitches <= max_wind => :bad_wind_length
+    :wind(stitches) if stitches > left => :too_little_yarn
+    :unravel(_) if @knitter(end).unravels_left == 0 => :no_unravels_left
+    :unravel(count) if not 1 <= count <= pieces.size => :bad_piece_count
+    else => none
+  }
+}
+
+// No duel can go on for more moves than this.
+spec fn moves_left(duel: Duel) -> Int {
+  unravels = duel.outside.unravels_left + duel.center.unravels_left
+  duel.strand.ball.size + unravels * (duel.strand.original.size + 1)
+}
+
+pub fn Duel.play(edit self, end: End, move: Move) fails Refusal {
+  // The knitters take turns, and a refused move changes nothing.
+  claim if succeeds {
+    end == old @turn and @turn != end and not (old self).is_over()
+  }
+
+  claim if fails { self == old self }
+
+  // Nobody touches their rival's work.
+  claim @strand.pieces(other(end)) == (old @strand).pieces(other(end))
+  claim @knitter(other(end)) == (old self).knitter(other(end))
+
+  // A knitter always has a move, and every move brings the end closer.
+  claim if end == old @turn and not (old self).is_over() and move == :wind(1) { succeeds }
+  claim if succeeds { 0 <= moves_left(self) < moves_left(old self) }
+
+  if @refusal(end, move) is some(reason) { fail reason }
+  match move {
+    :knit(garment) => @strand.pull(end, :row(garment), garment.width)
+    :wind(stitches) => @strand.pull(end, :waste, stitches)
+    :unravel(count) => {
+      @strand.unravel(end, count)
+      edit knitter = if end == :outside { @outside } else { @center }
+      knitter.unravels_left -= 1
+    }
+  }
+
+  @turn = other(end)
+}
+
+fn Duel.score(self, end: End) -> Int {
+  @knitter(end).patterns.sum(pattern => pattern.score(@strand.pieces(end)))
+}

@@ -1,0 +1,57 @@
+import ./helpers { colors, pattern_of }
+
+// The outside knitter needs red and then green, and the center knitter blue and then purple.
+fn mitten_duel(letters: Str) -> Duel {
+  Duel.new(colors(letters), [pattern_of(:mitten, "R G")], [pattern_of(:mitten, "B P")])
+}
+
+test "the outside starts, and turns alternate" {
+  var duel = mitten_duel("RRRRRRYYBBBBBB")
+  expect duel.play(:center, :wind(1)) fails :not_your_turn
+  duel.play(:outside, :knit(:mitten))
+  expect duel.play(:outside, :knit(:mitten)) fails :not_your_turn
+  duel.play(:center, :knit(:mitten))
+}
+
+test "each knitter scores by their own pattern, and unraveling takes the points back" {
+  var duel = mitten_duel("RRRRRRYYRRRRRR")
+  for end in [End.outside, :center, :outside, :center] { duel.play(end, :knit(:mitten)) }
+  expect (duel.score(:outside), duel.score(:center)) == (5, 0)
+  duel.play(:outside, :unravel(1))
+  expect duel.score(:outside) == 0
+}
+
+test "a finished garment takes no more rows" {
+  var duel = mitten_duel("R".repeat(30))
+  for _ in 0..4 {
+    duel.play(:outside, :knit(:mitten))
+    duel.play(:center, :wind(1))
+  }
+
+  expect duel.play(:outside, :knit(:mitten)) fails :garment_is_finished
+}
+
+test "a move has to fit the ball, and the last stitch ends the duel" {
+  var duel = mitten_duel("RRGGB")
+  expect duel.play(:outside, :knit(:scarf)) fails :too_little_yarn
+  expect duel.play(:outside, :wind(6)) fails :too_little_yarn
+  expect duel.play(:outside, :wind(each(-1, 0, 7, Int.max_value()))) fails :bad_wind_length
+  duel.play(:outside, :wind(2))
+  duel.play(:center, :knit(:mitten))
+  expect duel.play(:outside, :unravel(1)) fails :duel_is_over
+}
+
+test "a knitter may unravel three times, and only what they've pulled" {
+  var duel = mitten_duel("R".repeat(30))
+  expect duel.play(:outside, :unravel(each(-1, 0, 1))) fails :bad_piece_count
+  for _ in 0..3 {
+    duel.play(:outside, :wind(2))
+    duel.play(:center, :wind(1))
+    duel.play(:outside, :unravel(1))
+    duel.play(:center, :wind(1))
+  }
+
+  duel.play(:outside, :wind(2))
+  duel.play(:center, :unravel(6))
+  expect duel.play(:outside, :unravel(1)) fails :no_unravels_left
+}
