@@ -1,8 +1,9 @@
 // The rules of one duel. Its fields are private, because they hold what the knitters mustn't see.
 import ./pattern { Pattern }
-import ./strand { Strand }
-import ./yarn { Color, End, Garment, other, rows_of }
+import ./strand { Strand, ball_from }
+import ./yarn { Color, End, Garment, Piece, other, rows_of }
 
+pub const sight = 6  // shorter than a scarf's row, so that one is always a gamble
 pub const max_wind = 6
 pub const unravels_per_duel = 3
 
@@ -100,4 +101,42 @@ pub fn Duel.play(edit self, end: End, move: Move) fails Refusal {
 
 fn Duel.score(self, end: End) -> Int {
   @knitter(end).patterns.sum(pattern => pattern.score(@strand.pieces(end)))
+}
+
+// All that one knitter may know while the duel goes on.
+pub data View {
+  is_my_turn: Bool,
+  ahead: List<Color>,  // the stitches in sight, next first
+  ball_size: Size,
+  patterns: List<Pattern>,
+  pieces: List<Piece>,
+  unravels_left: Size,
+  score: Int,
+  rival_score: Int,
+}
+
+pub fn Duel.view(self, end: End) -> View {
+  claim result.ahead == ball_from(@strand, end)[..min(6, @strand.ball.size)]
+
+  View {
+    is_my_turn: end == @turn,
+    ahead: @strand.peek(end, sight),
+    ball_size: @strand.ball.size,
+    patterns: @knitter(end).patterns,
+    pieces: @strand.pieces(end),
+    unravels_left: @knitter(end).unravels_left,
+    score: @score(end),
+    rival_score: @score(other(end)),
+  }
+}
+
+// Two duels look the same to a knitter, however they differ in the yarn that's out of sight, or in
+// the rival's patterns and work, as long as the rival's score is the same.
+pub proof fn view_hides_the_rest(a: Duel, b: Duel, end: End) {
+  require a.turn == b.turn and a.strand.ball.size == b.strand.ball.size
+  require a.knitter(end) == b.knitter(end) and a.strand.pieces(end) == b.strand.pieces(end)
+  require ball_from(a.strand, end)[..min(6, a.strand.ball.size)]
+    == ball_from(b.strand, end)[..min(6, b.strand.ball.size)]
+
+  claim if a.score(other(end)) == b.score(other(end)) { a.view(end) == b.view(end) }
 }

@@ -52,5 +52,9 @@ pub fn Pattern.score(self, pieces: [Piece]) -> Int {
     if @stripe_scores(rows, stripe) { scoring += 1 }
   }
 
-  scoring * @garment.points + if scoring == @stripes.size { garment_bonus } else { 0 }
+  scoring * @garment.points + if @earns_bonus(rows) { garment_bonus } else { 0 }
+}
+
+pub fn Pattern.earns_bonus(self, rows: [Piece]) -> Bool {
+  every stripe in 0..@stripes.size { @stripe_scores(rows, stripe) }
 }

@@ -1,0 +1,70 @@
+// Draws yarn and garments as text, with a letter for each stitch.
+import ./duel { View }
+import ./pattern { Pattern }
+import ./yarn { Color, Piece, Purpose, rows_of, rows_per_stripe }
+
+const recent_piece_count = 3
+
+pub fn letters(colors: [Color]) -> Text { colors.map(color => "{color.letter}").join("") }
+
+pub fn draw_view(view: View) -> Text {
+  var text = "You {view.score}, rival {view.rival_score}. "
+  text += "{view.ball_size.with_noun("stitch", "stitches")} in the ball. "
+  text += "{view.unravels_left.with_noun("unravel", "unravels")} left.\n"
+  text += draw_garments(view.patterns, view.pieces)
+  if not view.pieces.is_empty() {
+    recent = view.pieces.last_items(recent_piece_count).reversed()
+    text += "  Behind you, newest first: {recent.map(piece => draw_piece(piece)).join(", ")}\n"
+  }
+
+  text + draw_end(view)
+}
+
+pub fn draw_end(view: View) -> Text {
+  "  Your end: {letters(view.ahead)}{if view.ball_size > view.ahead.size { "???" } else { "" }}\n"
+}
+
+fn draw_piece(piece: Piece) -> Text { "{purpose_name(piece.purpose)} {letters(piece.colors)}" }
+
+fn purpose_name(purpose: Purpose) -> Str {
+  match purpose {
+    :row(garment) => garment.name
+    :waste => "waste"
+  }
+}
+
+// A line for each garment, such as `hat    [RY] RRYY YYYY +4  [GB] GGGr ....  [RP] .... ....`.
+pub fn draw_garments(patterns: [Pattern], pieces: [Piece]) -> Text {
+  var text = ""
+  for each in patterns {
+    rows = rows_of(pieces, each.garment)
+    stripes = List.filled_by(each.stripes.size, stripe => draw_stripe(each, rows, stripe))
+    text += "  {each.garment.name.pad_end(6)} {stripes.join("  ")}"
+    if each.earns_bonus(rows) { text += "  bonus +{pattern.garment_bonus}" }
+    text += "\n"
+  }
+
+  text
+}
+
+fn draw_stripe(design: Pattern, rows: [Piece], stripe: Size) -> Text {
+  allowed = design.stripes[stripe]
+  var text = "[{letters(allowed)}]"
+  for at in stripe * rows_per_stripe..(stripe + 1) * rows_per_stripe {
+    text += " "
+    text += match rows.get(at) {
+      some(row) => draw_row(row.colors, allowed)
+      none => ".".repeat(design.garment.width)
+    }
+  }
+
+  if design.stripe_scores(rows, stripe) { text += " +{design.garment.points}" }
+  text
+}
+
+// A stitch that the pattern doesn't allow is in lower case.
+pub fn draw_row(row: [Color], allowed: [Color]) -> Text {
+  row
+    .map(color => "{if allowed.has(color) { color.letter } else { color.letter.lower_ascii() }}")
+    .join("")
+}

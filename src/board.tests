@@ -1,0 +1,43 @@
+import ./duel { Duel }
+import ./helpers { colors, pattern_of }
+
+test "each knitter's board has their own end, patterns and work" {
+  var game = Duel.new(
+    colors("RRRRRRYYGGGBBBBPPPPPYYYGGGBBBRRRR"),
+    [pattern_of(:mitten, "R G"), pattern_of(:hat, "GB RY BP")],
+    [pattern_of(:scarf, "RGB RYP")],
+  )
+
+  game.play(:outside, :knit(:mitten))
+  game.play(:center, :wind(1))
+  game.play(:outside, :knit(:mitten))
+  game.play(:center, :wind(2))
+  game.play(:outside, :wind(1))
+  game.play(:center, :knit(:scarf))
+  game.play(:outside, :knit(:hat))
+  expect draw_view(game.view(:outside)) == """
+    You 5, rival 0. 11 stitches in the ball. 3 unravels left.
+      mitten [R] RRR RRR +5  [G] ... ...
+      hat    [GB] yGGG ....  [RY] .... ....  [BP] .... ....
+      Behind you, newest first: hat YGGG, waste Y, mitten RRR
+      Your end: BBBBPP???
+
+    """
+  expect draw_view(game.view(:center)) == """
+    You 0, rival 5. 11 stitches in the ball. 3 unravels left.
+      scarf  [RGB] RBBBGGGy ........  [RYP] ........ ........
+      Behind you, newest first: scarf RBBBGGGY, waste RR, waste R
+      Your end: YYPPPP???
+
+    """
+}
+
+test "a flawless garment shows its bonus" {
+  rows = "RRR RRR GGG GGG".words().map(row => Piece { purpose: :row(:mitten), colors: colors(row) })
+  expect draw_garments([pattern_of(:mitten, "R G")], rows)
+    == "  mitten [R] RRR RRR +5  [G] GGG GGG +5  bonus +5\n"
+}
+
+test "nothing is marked as unseen once all of the ball is in sight" {
+  expect draw_end(Duel.new(colors("RRGGBB"), [], []).view(:center)) == "  Your end: BBGGRR\n"
+}
