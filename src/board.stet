@@ -1,9 +1,11 @@
 // Draws yarn and garments as text, with a letter for each stitch.
-import ./duel { View }
+import ./duel { Outcome, View }
 import ./pattern { Pattern }
-import ./yarn { Color, Piece, Purpose, rows_of, rows_per_stripe }
+import ./strand { Place, Stitch }
+import ./yarn { Color, End, Piece, Purpose, other, rows_of, rows_per_stripe }
 
 const recent_piece_count = 3
+const stitches_per_line = 60
 
 pub fn letters(colors: [Color]) -> Text { colors.map(color => "{color.letter}").join("") }
 
@@ -67,4 +69,35 @@ pub fn draw_row(row: [Color], allowed: [Color]) -> Text {
   row
     .map(color => "{if allowed.has(color) { color.letter } else { color.letter.lower_ascii() }}")
     .join("")
+}
+
+// The whole strand, and then both knitters' garments, for the knitter at `end`.
+pub fn draw_outcome(outcome: Outcome, end: End) -> Text {
+  tally = outcome.tally
+  mine = outcome.work(end)
+  theirs = outcome.work(other(end))
+  var text = "The whole strand, from the outside to the center:\n\n"
+  for line in outcome.stitches.chunks(stitches_per_line) { text += draw_stitches(line, end) }
+  text += "  Your mitten, hat, scarf and waste are m h s . and your rival's are M H S -\n"
+  text += "  {tally.garments} in garments + {tally.waste} in waste + {tally.ball} in the ball"
+  text += " = {outcome.stitches.size} stitches\n\n"
+  text += "Your work:\n{draw_garments(mine.patterns, mine.pieces)}"
+  text + "Your rival's work:\n{draw_garments(theirs.patterns, theirs.pieces)}"
+}
+
+// A line of colors, and under it a line that marks where each stitch went.
+fn draw_stitches(stitches: [Stitch], end: End) -> Text {
+  marks = stitches.map(stitch => mark(stitch.place, end)).join("")
+  "  {letters(stitches.map(stitch => stitch.color))}\n{"  {marks}".trim_end()}\n\n"
+}
+
+fn mark(place: Place, viewer: End) -> Text {
+  match place {
+    :ball => " "
+    :pulled(end, :waste) => if end == viewer { "." } else { "-" }
+    :pulled(end, :row(garment)) => {
+      initial = garment.name.first_bytes(1)
+      if end == viewer { initial } else { initial.upper_ascii() }
+    }
+  }
 }

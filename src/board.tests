@@ -41,3 +41,33 @@ test "a flawless garment shows its bonus" {
 test "nothing is marked as unseen once all of the ball is in sight" {
   expect draw_end(Duel.new(colors("RRGGBB"), [], []).view(:center)) == "  Your end: BBGGRR\n"
 }
+
+test "the strand is laid out with where each stitch went" {
+  var game = Duel.new(
+    colors("RRRYYRRRGGGBBBBPP"),
+    [pattern_of(:mitten, "R G")],
+    [pattern_of(:hat, "BP RY GB")],
+  )
+
+  game.play(:outside, :knit(:mitten))
+  game.play(:center, :wind(1))
+  game.play(:outside, :wind(2))
+  game.play(:center, :knit(:hat))
+  game.play(:outside, :knit(:mitten))
+  game.forfeit(:center)
+  expect draw_outcome(game.outcome() else panic("it isn't over"), :outside) == """
+    The whole strand, from the outside to the center:
+
+      RRRYYRRRGGGBBBBPP
+      mmm..mmm    HHHH-
+
+      Your mitten, hat, scarf and waste are m h s . and your rival's are M H S -
+      10 in garments + 3 in waste + 4 in the ball = 17 stitches
+
+    Your work:
+      mitten [R] RRR RRR +5  [G] ... ...
+    Your rival's work:
+      hat    [BP] PBBB ....  [RY] .... ....  [GB] .... ....
+
+    """
+}

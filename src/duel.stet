@@ -1,6 +1,6 @@
 // The rules of one duel. Its fields are private, because they hold what the knitters mustn't see.
 import ./pattern { Pattern }
-import ./strand { Strand, ball_from }
+import ./strand { Stitch, Strand, Tally, ball_from }
 import ./yarn { Color, End, Garment, Piece, other, rows_of }
 
 pub const sight = 6  // shorter than a scarf's row, so that one is always a gamble
@@ -20,7 +20,13 @@ pub type Refusal =
 
 data Knitter { patterns: List<Pattern>, unravels_left: Size = unravels_per_duel }
 
-pub type Duel { strand: Strand, outside: Knitter, center: Knitter, turn: End = :outside }
+pub type Duel {
+  strand: Strand,
+  outside: Knitter,
+  center: Knitter,
+  turn: End = :outside,
+  forfeited_by: End? = none,
+}
   // The strand and the patterns stay the ones that were dealt.
   claim every method {
     @strand.original == old @strand.original
@@ -42,7 +48,7 @@ fn Duel.knitter(self, end: End) -> read Knitter {
   if end == :outside { @outside } else { @center }
 }
 
-fn Duel.is_over(self) -> Bool { @strand.ball.is_empty() }
+fn Duel.is_over(self) -> Bool { @strand.ball.is_empty() or @forfeited_by is not none }
 
 // Returns none if the move is allowed. A row that doesn't match is allowed, so a refusal says
 // nothing about colors that are out of sight.
@@ -99,6 +105,12 @@ pub fn Duel.play(edit self, end: End, move: Move) fails Refusal {
   @turn = other(end)
 }
 
+pub fn Duel.forfeit(edit self, end: End) {
+  require not @is_over()
+
+  @forfeited_by = end
+}
+
 fn Duel.score(self, end: End) -> Int {
   @knitter(end).patterns.sum(pattern => pattern.score(@strand.pieces(end)))
 }
@@ -139,4 +151,45 @@ pub proof fn view_hides_the_rest(a: Duel, b: Duel, end: End) {
     == ball_from(b.strand, end)[..min(6, b.strand.ball.size)]
 
   claim if a.score(other(end)) == b.score(other(end)) { a.view(end) == b.view(end) }
+}
+
+pub data Work { patterns: List<Pattern>, pieces: List<Piece>, score: Int }
+
+// Everything about a duel that's over.
+pub data Outcome { winner: End, outside: Work, center: Work, stitches: List<Stitch>, tally: Tally }
+
+pub fn Outcome.work(self, end: End) -> read Work {
+  if end == :outside { @outside } else { @center }
+}
+
+pub fn Duel.outcome(self) -> Outcome? {
+  // Nothing is given away until the ends meet or someone forfeits.
+  claim (result is not none) == (@strand.ball.is_empty() or @forfeited_by is not none)
+
+  claim if result is some(outcome) {
+    outcome.stitches.map(stitch => stitch.color) == @strand.original
+      and outcome.tally.garments + outcome.tally.waste + outcome.tally.ball == @strand.original.size
+  }
+
+  // Nobody wins by forfeiting, or with fewer points than a rival who stayed.
+  claim if result is some(outcome) {
+    loser = other(outcome.winner)
+    @forfeited_by == loser
+      or (@forfeited_by is none and outcome.work(outcome.winner).score >= outcome.work(loser).score)
+  }
+
+  if not @is_over() { return none }
+  outside = @work(:outside)
+  center = @work(:center)
+  winner: End = match @forfeited_by {
+    some(end) => other(end)
+    // A tie goes to the center, to make up for moving second.
+    none => if outside.score > center.score { :outside } else { :center }
+  }
+
+  Outcome { winner, outside, center, stitches: @strand.lay_out(), tally: @strand.tally() }
+}
+
+fn Duel.work(self, end: End) -> Work {
+  Work { patterns: @knitter(end).patterns, pieces: @strand.pieces(end), score: @score(end) }
 }

@@ -55,3 +55,25 @@ test "a knitter may unravel three times, and only what they've pulled" {
   duel.play(:center, :unravel(6))
   expect duel.play(:outside, :unravel(1)) fails :no_unravels_left
 }
+
+test "the higher score wins when the ends meet, and a tie goes to the center" {
+  (letters, winner) =
+    each(("RRRRRRYYYYYY", End.outside), ("YYYYYYBBBBBB", End.center), ("RRRRRRBBBBBB", End.center))
+
+  var duel = mitten_duel(letters)
+  for end in [End.outside, :center, :outside, :center] {
+    expect duel.outcome() is none
+    duel.play(end, :knit(:mitten))
+  }
+
+  expect duel.outcome()?.winner == winner
+}
+
+test "a knitter who forfeits loses, even from ahead" {
+  var duel = mitten_duel("RRRRRRYYYYYY")
+  for end in [End.outside, :center, :outside] { duel.play(end, :knit(:mitten)) }
+  duel.forfeit(:outside)
+  expect duel.outcome()?.winner == :center
+  expect duel.outcome()?.tally == Tally { garments: 9, waste: 0, ball: 3 }
+  expect duel.play(:center, :wind(1)) fails :duel_is_over
+}

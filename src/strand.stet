@@ -94,3 +94,42 @@ fn colors_of(pieces: [Piece]) -> List<Color> {
 
   colors
 }
+
+pub type Place = ball | pulled(by: End, purpose: Purpose)
+pub data Stitch { color: Color, place: Place }
+
+// Every stitch and where it went, from the outside in.
+pub fn Strand.lay_out(self) -> List<Stitch> {
+  claim result.map(stitch => stitch.color) == @original
+
+  stitches_of(@outside, :outside)
+    + @ball.map(color => Stitch { color, place: :ball })
+    + stitches_of(@center, :center).reversed()
+}
+
+fn stitches_of(pieces: [Piece], end: End) -> List<Stitch> {
+  claim result.map(stitch => stitch.color) == joined(pieces)
+
+  var stitches = List<Stitch>()
+  for at, piece in pieces {
+    invariant stitches.map(stitch => stitch.color) == joined(pieces[..at])
+
+    stitches += piece.colors.map(color => Stitch { color, place: :pulled(end, piece.purpose) })
+  }
+
+  stitches
+}
+
+// How many stitches are in each place, for both knitters together.
+pub data Tally { garments: Int, waste: Int, ball: Int }
+
+pub fn Strand.tally(self) -> Tally {
+  claim result.garments + result.waste + result.ball == @original.size
+
+  stitches = @lay_out()
+  Tally {
+    garments: stitches.count(stitch => stitch.place is :pulled(_, :row(_))),
+    waste: stitches.count(stitch => stitch.place is :pulled(_, :waste)),
+    ball: stitches.count(stitch => stitch.place is :ball),
+  }
+}
