@@ -1,7 +1,12 @@
 // What a player can type.
+import ./duel { Move }
+import ./yarn { Garment }
 
 pub type Command =
   | play(word: Text)  // The word is empty if any rival will do.
+  | move(Move)
+  | look
+  | resign
   | help
   | quit
 
@@ -11,6 +16,12 @@ pub fn parse(line: [u8]) -> Command? {
   match text.words().list() {
     ["play"] => :play("")
     ["play", word] => :play(word)
+    ["knit", garment] => :move(:knit(try Garment.from_name(garment)))
+    ["wind", stitches] => :move(:wind(try stitches.to_int()))
+    ["unravel"] => :move(:unravel(1))
+    ["unravel", pieces] => :move(:unravel(try pieces.to_int()))
+    ["look"] => :look
+    ["resign"] => :resign
     ["help"] => :help
     ["quit"] => :quit
     else => none
@@ -21,3 +32,9 @@ expect parse("  PLAY  Wool ") == :play("wool")
 expect parse("play") == :play("")
 expect parse("play with me") is none
 expect parse([0xff]) is none
+expect parse("Knit Hat") == :move(:knit(:hat))
+expect parse("knit sock") is none
+expect parse("wind 4") == :move(:wind(4))
+expect parse("wind 99999999999999999999") is none
+expect parse("unravel") == :move(:unravel(1))
+expect parse("unravel 3") == :move(:unravel(3))

@@ -1,30 +1,55 @@
-// The state that all connections share: who is here, and who is waiting for a rival. A change runs
-// on a draft, so if it panics, the hall stays as it was and the other connections carry on.
+// The state that all connections share: who is here, who is waiting, and the duels in progress. A
+// change runs on a draft, so if it panics, the hall stays as it was and the others carry on.
 import shared_state { SharedState, Table, Tx, Visitor }
 import tasks
+import ./deal
+import ./duel { Duel, Move, Outcome, Refusal, View }
+import ./yarn { End }
 
 const notice_added = tasks.Notify.new()
 
 pub shared port Shared = SharedState<Hall>
 
 pub type PlayerId = distinct Int
+type MatchId = distinct Int
+
+pub type Ending = ends_met | resigned | left
 
 // Something that one player is told. Their own connection puts it into words.
-pub type Notice = waiting | paired
+pub type Notice =
+  | waiting
+  | started(End, View)
+  | you_moved(Move, View)
+  | rival_moved(Move, View)
+  | looked(View)
+  | ended(End, Ending, Outcome)
+  | refused(Refusal)
+  | not_in_a_duel
+  | already_in_a_duel
 
-type Place = lobby | waiting(word: Text)
+type Place = lobby | waiting(word: Text) | seated(MatchId, End)
 
+// An outbox needs no limit. Its connection empties it before each command, and a rival can only
+// add one move and the ending before this player has to act.
 data Player { place: Place = :lobby, outbox: List<Notice> = [] }
+
+data Match { duel: Duel, outside: PlayerId, center: PlayerId }
+
+fn Match.player(self, end: End) -> PlayerId {
+  if end == :outside { @outside } else { @center }
+}
 
 pub type Hall {
   last_id: Int = 0,
   players: Table<PlayerId, Player> = Table(),
   waiting: Table<Text, PlayerId> = Table(),  // by the word that they gave to `play`
+  matches: Table<MatchId, Match> = Table(),
 }
 
 fn Hall.visit_tables(edit self, edit visitor: Visitor) {
   @players.visit(edit visitor)
   @waiting.visit(edit visitor)
+  @matches.visit(edit visitor)
 }
 
 pub fn new() -> SharedState<Hall> { shared_state.new(Hall {}, Hall.visit_tables) }
@@ -36,17 +61,20 @@ pub fn Hall.enter(edit self) -> PlayerId {
   id
 }
 
-pub fn Hall.leave(edit self, id: PlayerId) {
+pub fn Hall.leave(edit self, edit tx: Tx, id: PlayerId) {
+  if not @players.has(id) { return }  // A cleanup that was interrupted runs again.
+  if @players.at(id).place is :seated(match_id, end) { @forfeit(edit tx, match_id, end, :left) }
   @stop_waiting(id)
   @players.remove(id)
 }
 
 // Pairs the player with whoever is waiting on the same word, or else has them wait on it.
 pub fn Hall.play(edit self, edit tx: Tx, id: PlayerId, word: Str) {
+  if @players.at(id).place is :seated(_, _) { return @tell(edit tx, id, :already_in_a_duel) }
   @stop_waiting(id)  // Otherwise a second `play` would pair them with themselves.
   if @waiting.get(word) is some(rival) {
     @stop_waiting(rival)
-    for each in [rival, id] { @tell(edit tx, each, :paired) }
+    @start_match(edit tx, rival, id)
   } else {
     @waiting.put(word, id)
     @players.at_to_edit(id).place = :waiting(word)
@@ -58,6 +86,64 @@ fn Hall.stop_waiting(edit self, id: PlayerId) {
   :waiting(word) = @players.at(id).place else return
   @waiting.remove(word)
   @players.at_to_edit(id).place = :lobby
+}
+
+fn Hall.start_match(edit self, edit tx: Tx, outside: PlayerId, center: PlayerId) {
+  @last_id += 1
+  match_id = MatchId(@last_id)
+  dealt = Duel.new(deal.dye_strand(), deal.draw_patterns(), deal.draw_patterns())
+  game = Match { duel: dealt, outside, center }
+  for end in End.all {
+    @players.at_to_edit(game.player(end)).place = :seated(match_id, end)
+    @tell(edit tx, game.player(end), :started(end, game.duel.view(end)))
+  }
+
+  @matches.put(match_id, game)
+}
+
+pub fn Hall.move(edit self, edit tx: Tx, id: PlayerId, move: Move) {
+  :seated(match_id, end) = @players.at(id).place else return @tell(edit tx, id, :not_in_a_duel)
+  @matches.at_to_edit(match_id).duel.play(end, move) catch reason {
+    return @tell(edit tx, id, :refused(reason))
+  }
+
+  game = copy @matches.at(match_id)
+  rival_end = yarn.other(end)
+  @tell(edit tx, id, :you_moved(move, game.duel.view(end)))
+  @tell(edit tx, game.player(rival_end), :rival_moved(move, game.duel.view(rival_end)))
+  if game.duel.is_over() { @end_match(edit tx, match_id, :ends_met) }
+}
+
+pub fn Hall.look(edit self, edit tx: Tx, id: PlayerId) {
+  notice: Notice = match @players.at(id).place {
+    :lobby => :not_in_a_duel
+    :waiting(_) => :waiting
+    :seated(match_id, end) => :looked(@matches.at(match_id).duel.view(end))
+  }
+
+  @tell(edit tx, id, notice)
+}
+
+pub fn Hall.resign(edit self, edit tx: Tx, id: PlayerId) {
+  :seated(match_id, end) = @players.at(id).place else return @tell(edit tx, id, :not_in_a_duel)
+  @forfeit(edit tx, match_id, end, :resigned)
+}
+
+fn Hall.forfeit(edit self, edit tx: Tx, match_id: MatchId, end: End, ending: Ending) {
+  @matches.at_to_edit(match_id).duel.forfeit(end)
+  @end_match(edit tx, match_id, ending)
+}
+
+// Tells both players the outcome, and returns them to the lobby.
+fn Hall.end_match(edit self, edit tx: Tx, match_id: MatchId, ending: Ending) {
+  game = copy @matches.at(match_id)
+  outcome = game.duel.outcome() else panic("a match ends only when its duel is over")
+  for end in End.all {
+    @players.at_to_edit(game.player(end)).place = :lobby
+    @tell(edit tx, game.player(end), :ended(end, ending, outcome))
+  }
+
+  @matches.remove(match_id)
 }
 
 // Wakes the player's connection when there's a notice for it.

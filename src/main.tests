@@ -19,7 +19,7 @@ fn connect(players: [Str]) {
 }
 
 const waiting = "Waiting for a rival...\n"
-const paired = "You have a rival."
+const paired = "You have a rival, and you pull from the"
 
 test "players are paired by the word that they give" with scenarios {
   with_server(() => {
@@ -78,5 +78,60 @@ test "a shutdown doesn't wait for a waiting player, and tells them" with scenari
     elapsed_ms = checkpoint().at - since.at
     expect elapsed_ms < 1000
     expect receive("ann") == "The server is shutting down. Goodbye.\n"
+  })
+}
+
+// Ann pulls from the outside, and Bob from the center.
+fn start_duel() {
+  connect(["ann", "bob"])
+  expect send("ann", "play\n") == waiting
+  expect send("bob", "play\n").contains("{paired} center.")
+  expect receive("ann").contains("{paired} outside.")
+}
+
+test "a rival is told of each move, but not of its colors or of a refusal" with scenarios {
+  with_server(() => {
+    start_duel()
+    expect send("bob", "wind 2\n") == "It's your rival's turn.\n"
+    expect send("ann", "wind 7\n") == "You can wind off 1 to 6 stitches.\n"
+    expect send("ann", "play\n") == "Finish this duel first, or `resign`.\n"
+    expect receive("bob") == ""
+
+    expect send("ann", "knit hat\n").starts_with("You knit a row of your hat.\n")
+    expect receive("bob").starts_with(
+      "\nYour rival knits a row of their hat.\nYou 0, rival 0. 176 stitches in the ball."
+    )
+    expect send("bob", "wind 2\n").starts_with("You wind off 2 stitches.\n")
+    expect receive("ann").starts_with("\nYour rival winds off 2 stitches.\n")
+    expect send("ann", "unravel\n").starts_with("You unravel 1 piece.\n")
+    expect send("ann", "look\n").starts_with("You 0, rival 0. 178 stitches in the ball. 2 unravels")
+  })
+}
+
+test "resigning, quitting or hanging up gives the rival the duel" with scenarios {
+  with_server(() => {
+    start_duel()
+    how = each("resign\n", "quit\n", "")
+    if how == "" { close("bob") } else { _ = send("bob", how) }
+    heard = receive("ann")
+    expect heard.starts_with(
+      if how == "resign\n" { "\nYour rival resigns." } else { "\nYour rival has left." }
+    )
+    expect heard.contains("0 in garments + 0 in waste + 180 in the ball = 180 stitches")
+    expect heard.contains("You win by forfeit!")
+    expect send("ann", "wind 1\n") == "You aren't in a duel. Type `play` to find one.\n"
+    expect send("ann", "play\n") == waiting
+  })
+}
+
+test "when both resign at once, exactly one wins" with scenarios {
+  with_server(() => {
+    start_duel()
+    names = ["ann", "bob"]
+    heard = simulate(only: [], () => tasks.map(names, name => send(name, "wind 1\nresign\n")))
+    all_heard = List.filled_by(2, i => heard[i] + receive(names[i]))
+    results =
+      all_heard.map(text => (text.count("You win by forfeit!"), text.count("Your rival wins")))
+    expect results.sorted() == [(0, 1), (1, 0)]
   })
 }

@@ -1,5 +1,8 @@
-// All the words that a player reads.
-import ./hall { Notice }
+// Puts a player's notices into words.
+import ./board
+import ./duel { Move, Outcome, Refusal, View }
+import ./hall { Ending, Notice }
+import ./yarn { End }
 
 pub const welcome = """
   ONE BALL, TWO KNITTERS
@@ -9,6 +12,11 @@ pub const welcome = """
 
 pub const help = """
   play [WORD]    duel the next player who types the same
+  knit GARMENT   knit the next row of your mitten, hat or scarf
+  wind N         wind off N stitches as waste
+  unravel [N]    put your newest piece, or N of them, back on the ball
+  look           show your board again
+  resign         give up this duel
   help           show this
   quit           leave
 
@@ -19,6 +27,82 @@ pub const not_a_command = "That isn't a command. Type `help` for the list.\n"
 pub fn notice_text(notice: Notice) -> Text {
   match notice {
     :waiting => "Waiting for a rival...\n"
-    :paired => "You have a rival.\n"
+    :started(end, view) =>
+      "\nYou have a rival, and you pull from the {end.name}.\n{turn_text(view)}"
+    :you_moved(move, view) => "{own_move_text(move)}\n{result_text(move, view)}"
+    :rival_moved(move, view) => "\n{rival_move_text(move)}\n{turn_text(view)}"
+    :looked(view) => turn_text(view)
+    :ended(end, ending, outcome) => outcome_text(end, ending, outcome)
+    :refused(reason) => "{refusal_text(reason)}\n"
+    :not_in_a_duel => "You aren't in a duel. Type `play` to find one.\n"
+    :already_in_a_duel => "Finish this duel first, or `resign`.\n"
   }
+}
+
+// The board, and whose turn it is. After the last move there's neither, since the outcome follows.
+fn turn_text(view: View) -> Text {
+  if view.ball_size == 0 { return "" }
+  if not view.is_my_turn { return "{board.draw_view(view)}It's your rival's turn.\n" }
+  choices = "knit mitten|hat|scarf, wind 1-{duel.max_wind}, or unravel [N]"
+  "{board.draw_view(view)}Your turn: {choices}.\n"
+}
+
+// Just the part of the board that the player's own move may have changed.
+fn result_text(move: Move, view: View) -> Text {
+  if view.ball_size == 0 { return "" }
+  changed = view.patterns.filter(each => move == :knit(each.garment) or move is :unravel(_))
+  "{board.draw_garments(changed, view.pieces)}{board.draw_end(view)}It's your rival's turn.\n"
+}
+
+fn own_move_text(move: Move) -> Text {
+  match move {
+    :knit(garment) => "You knit a row of your {garment.name}."
+    :wind(count) => "You wind off {count.with_noun("stitch", "stitches")}."
+    :unravel(count) => "You unravel {count.with_noun("piece", "pieces")}."
+  }
+}
+
+fn rival_move_text(move: Move) -> Text {
+  match move {
+    :knit(garment) => "Your rival knits a row of their {garment.name}."
+    :wind(count) => "Your rival winds off {count.with_noun("stitch", "stitches")}."
+    :unravel(count) => "Your rival unravels {count.with_noun("piece", "pieces")}."
+  }
+}
+
+fn refusal_text(reason: Refusal) -> Text {
+  match reason {
+    :duel_is_over => "The duel is over."
+    :not_your_turn => "It's your rival's turn."
+    :garment_is_finished => "That garment is finished."
+    :too_little_yarn => "There isn't that much yarn in the ball."
+    :bad_wind_length => "You can wind off 1 to {duel.max_wind} stitches."
+    :no_unravels_left => "You have no unravels left."
+    :bad_piece_count => "You can unravel from one piece up to as many as you've pulled."
+  }
+}
+
+fn outcome_text(end: End, ending: Ending, outcome: Outcome) -> Text {
+  has_won = outcome.winner == end
+  mine = outcome.work(end).score
+  theirs = outcome.work(yarn.other(end)).score
+  verdict = if has_won { "You win" } else { "Your rival wins" }
+  how = if ending != :ends_met {
+    " by forfeit"
+  } else if mine == theirs {
+    ", since a tie goes to the center"
+  } else {
+    ""
+  }
+
+  "\n{ending_text(ending, has_won)} {board.draw_outcome(outcome, end)}\n"
+    + "You {mine}, rival {theirs}. {verdict}{how}! Type `play` for another duel.\n"
+}
+
+table ending_text(ending: Ending, has_won: Bool) -> Str {
+  :ends_met | _     => "The ends meet!"
+  :resigned | true  => "Your rival resigns."
+  :resigned | false => "You resign."
+  :left     | true  => "Your rival has left."
+  :left     | false => "You have left."
 }

@@ -19,7 +19,9 @@ pub const options: listener.Options = listener.Options {
 // However the connection ends, even in a panic, its Guest is dropped and leaves the hall.
 unique type Guest { id: PlayerId } cleanup leave(id)
 
-fn leave(id: PlayerId) { shared_state.change(Shared, (state, _) => state.leave(id)) }
+fn leave(id: PlayerId) {
+  shared_state.change(Shared, (state, tx) => state.leave(edit tx, id))
+}
 
 pub fn handle_connection(edit connection: listener.Connection) {
   guest = Guest { id: shared_state.change(Shared, (state, _) => state.enter()) }
@@ -36,6 +38,9 @@ pub fn handle_connection(edit connection: listener.Connection) {
     // People type these lines, so a slip doesn't close the connection.
     match command.parse(line) {
       some(:play(word)) => shared_state.change(Shared, (state, tx) => state.play(edit tx, id, word))
+      some(:move(move)) => shared_state.change(Shared, (state, tx) => state.move(edit tx, id, move))
+      some(:look) => shared_state.change(Shared, (state, tx) => state.look(edit tx, id))
+      some(:resign) => shared_state.change(Shared, (state, tx) => state.resign(edit tx, id))
       some(:help) => connection.send(screen.help)
       some(:quit) => return connection.send("Goodbye.\n")
       none => connection.send(screen.not_a_command)
