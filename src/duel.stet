@@ -48,6 +48,8 @@ fn Duel.knitter(self, end: End) -> read Knitter {
   if end == :outside { @outside } else { @center }
 }
 
+pub fn Duel.whose_turn(self) -> End { @turn }
+
 pub fn Duel.is_over(self) -> Bool { @strand.ball.is_empty() or @forfeited_by is not none }
 
 // Returns none if the move is allowed. A row that doesn't match is allowed, so a refusal says

@@ -6,6 +6,7 @@ import ./deal
 import ./duel { Duel, Move, Outcome, Refusal, View }
 import ./yarn { End }
 
+pub const minutes_per_turn = 5
 const notice_added = tasks.Notify.new()
 
 pub shared port Shared = SharedState<Hall>
@@ -13,7 +14,7 @@ pub shared port Shared = SharedState<Hall>
 pub type PlayerId = distinct Int
 type MatchId = distinct Int
 
-pub type Ending = ends_met | resigned | left
+pub type Ending = ends_met | resigned | left | out_of_time
 
 // Something that one player is told. Their own connection puts it into words.
 pub type Notice =
@@ -33,7 +34,11 @@ type Place = lobby | waiting(word: Text) | seated(MatchId, End)
 // add one move and the ending before this player has to act.
 data Player { place: Place = :lobby, outbox: List<Notice> = [] }
 
-data Match { duel: Duel, outside: PlayerId, center: PlayerId }
+data Match { duel: Duel, outside: PlayerId, center: PlayerId, deadline: MonotonicTime }
+
+fn next_deadline() -> MonotonicTime { Clock.monotonic() + 1m * minutes_per_turn }
+
+fn Match.is_overdue(self, now: MonotonicTime) -> Bool { now >= @deadline }
 
 fn Match.player(self, end: End) -> PlayerId {
   if end == :outside { @outside } else { @center }
@@ -70,7 +75,7 @@ pub fn Hall.leave(edit self, edit tx: Tx, id: PlayerId) {
 
 // Pairs the player with whoever is waiting on the same word, or else has them wait on it.
 pub fn Hall.play(edit self, edit tx: Tx, id: PlayerId, word: Str) {
-  if @players.at(id).place is :seated(_, _) { return @tell(edit tx, id, :already_in_a_duel) }
+  if @is_seated(id) { return @tell(edit tx, id, :already_in_a_duel) }
   @stop_waiting(id)  // Otherwise a second `play` would pair them with themselves.
   if @waiting.get(word) is some(rival) {
     @stop_waiting(rival)
@@ -92,7 +97,7 @@ fn Hall.start_match(edit self, edit tx: Tx, outside: PlayerId, center: PlayerId)
   @last_id += 1
   match_id = MatchId(@last_id)
   dealt = Duel.new(deal.dye_strand(), deal.draw_patterns(), deal.draw_patterns())
-  game = Match { duel: dealt, outside, center }
+  game = Match { duel: dealt, outside, center, deadline: next_deadline() }
   for end in End.all {
     @players.at_to_edit(game.player(end)).place = :seated(match_id, end)
     @tell(edit tx, game.player(end), :started(end, game.duel.view(end)))
@@ -107,6 +112,7 @@ pub fn Hall.move(edit self, edit tx: Tx, id: PlayerId, move: Move) {
     return @tell(edit tx, id, :refused(reason))
   }
 
+  @matches.at_to_edit(match_id).deadline = next_deadline()
   game = copy @matches.at(match_id)
   rival_end = yarn.other(end)
   @tell(edit tx, id, :you_moved(move, game.duel.view(end)))
@@ -129,6 +135,32 @@ pub fn Hall.resign(edit self, edit tx: Tx, id: PlayerId) {
   @forfeit(edit tx, match_id, end, :resigned)
 }
 
+// Runs until it's canceled, and ends each duel in which a turn has taken too long.
+pub fn watch_the_clock() {
+  while tasks.sleep(1s) is :woke {
+    now = Clock.monotonic()
+    overdue = shared_state.read(
+      Shared,
+      state => state.matches.keys_where((_, game) => game.is_overdue(now)),
+    )
+    for match_id in overdue {
+      tasks.isolated(
+        () => shared_state.change(Shared, (state, tx) => state.call_time(edit tx, match_id, now))
+      ) catch why {
+        Log.line("couldn't end an overdue duel: {why}")
+      }
+    }
+  }
+}
+
+fn Hall.call_time(edit self, edit tx: Tx, match_id: MatchId, now: MonotonicTime) {
+  // Its players may have moved or left since it was found to be overdue.
+  game = @matches.get(match_id) else return
+  if not game.is_overdue(now) { return }
+  late = game.duel.whose_turn()
+  @forfeit(edit tx, match_id, late, :out_of_time)
+}
+
 fn Hall.forfeit(edit self, edit tx: Tx, match_id: MatchId, end: End, ending: Ending) {
   @matches.at_to_edit(match_id).duel.forfeit(end)
   @end_match(edit tx, match_id, ending)
@@ -145,6 +177,8 @@ fn Hall.end_match(edit self, edit tx: Tx, match_id: MatchId, ending: Ending) {
 
   @matches.remove(match_id)
 }
+
+pub fn Hall.is_seated(self, id: PlayerId) -> Bool { @players.at(id).place is :seated(_, _) }
 
 // Wakes the player's connection when there's a notice for it.
 pub fn doorbell(id: PlayerId) -> tasks.Notify { notice_added.derive(Int(id)) }

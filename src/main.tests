@@ -135,3 +135,33 @@ test "when both resign at once, exactly one wins" with scenarios {
     expect results.sorted() == [(0, 1), (1, 0)]
   })
 }
+
+test "a turn may take five minutes, and only a move restarts the clock" with scenarios {
+  with_server(() => {
+    start_duel()
+    wait(290s)
+    expect send("ann", "wind 1\n").starts_with("You wind off")
+    expect receive("bob").contains("Your turn")
+    wait(290s)
+    expect send("bob", "look\nwind 9\nhelp\n").contains("Your turn")
+    expect receive("ann") == ""
+    wait(10s)
+    expect receive("bob").starts_with("\nYou are out of time.")
+    heard = receive("ann")
+    expect heard.starts_with("\nYour rival is out of time.")
+    expect heard.contains("You win by forfeit!")
+  })
+}
+
+test "half an hour of silence closes a connection, but never during a duel" with scenarios {
+  with_server(() => {
+    connect(["ann", "bob", "cat"])
+    expect send("ann", "play\n") == waiting
+    wait(29m)
+    expect send("bob", "play\n").contains(paired)
+    expect receive("ann").contains(paired)
+    wait(4m)
+    expect send("ann", "wind 1\n").starts_with("You wind off")
+    expect receive("cat") == "You've been quiet for a long time. Goodbye.\n"
+  })
+}

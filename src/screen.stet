@@ -27,8 +27,10 @@ pub const not_a_command = "That isn't a command. Type `help` for the list.\n"
 pub fn notice_text(notice: Notice) -> Text {
   match notice {
     :waiting => "Waiting for a rival...\n"
-    :started(end, view) =>
-      "\nYou have a rival, and you pull from the {end.name}.\n{turn_text(view)}"
+    :started(end, view) => {
+      clock = "A turn may take {hall.minutes_per_turn} minutes."
+      "\nYou have a rival, and you pull from the {end.name}. {clock}\n{turn_text(view)}"
+    }
     :you_moved(move, view) => "{own_move_text(move)}\n{result_text(move, view)}"
     :rival_moved(move, view) => "\n{rival_move_text(move)}\n{turn_text(view)}"
     :looked(view) => turn_text(view)
@@ -100,9 +102,11 @@ fn outcome_text(end: End, ending: Ending, outcome: Outcome) -> Text {
 }
 
 table ending_text(ending: Ending, has_won: Bool) -> Str {
-  :ends_met | _     => "The ends meet!"
-  :resigned | true  => "Your rival resigns."
-  :resigned | false => "You resign."
-  :left     | true  => "Your rival has left."
-  :left     | false => "You have left."
+  :ends_met    | _     => "The ends meet!"
+  :resigned    | true  => "Your rival resigns."
+  :resigned    | false => "You resign."
+  :left        | true  => "Your rival has left."
+  :left        | false => "You have left."
+  :out_of_time | true  => "Your rival is out of time."
+  :out_of_time | false => "You are out of time."
 }

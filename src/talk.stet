@@ -50,6 +50,9 @@ pub fn handle_connection(edit connection: listener.Connection) {
 
 // Returns none if a notice comes first, or if the line was too long to be a command.
 fn next_line(edit connection: listener.Connection, id: PlayerId) -> List<u8>? {
+  // In a duel only the turn's clock counts, or a long wait for a rival would cut a turn short.
+  is_seated = shared_state.read(Shared, state => state.is_seated(id))
+  connection.idle_timeout = if is_seated { forever } else { options.idle_timeout }
   connection.mark_idle()  // A shutdown doesn't wait for a connection that is between commands.
   connection.read_line_or(
     max_line_size,
