@@ -1,7 +1,9 @@
 // These tests run the real main on a simulated network and clock, so a wait takes no time and a
 // race can be repeated.
+import random
 import tasks
 import server/scenarios { checkpoint, close, send_sigterm, wait, write_bytes }
+import ./model { Model }
 
 fn with_server(scenario: fn()) {
   scenarios.run(main, settings: ["--listen", "127.0.0.1:8090"], scenario)
@@ -164,4 +166,95 @@ test "half an hour of silence closes a connection, but never during a duel" with
     expect send("ann", "wind 1\n").starts_with("You wind off")
     expect receive("cat") == "You've been quiet for a long time. Goodbye.\n"
   })
+}
+
+// One line that a player typed, and what each of the two then heard.
+data Exchange { player: Int, line: Text, heard: List<Text> }
+
+fn random_move(edit rng: random.Rng) -> Text {
+  match rng.below(12) {
+    0 => "unravel {rng.below(5)}"
+    1..=6 => "wind {rng.below(8)}"
+    else => "knit {["mitten", "hat", "scarf"][rng.below(3)]}"
+  }
+}
+
+// Both players type moves at random, in turn or not, until the ends meet.
+fn play_at_random(seed: Int, names: [Str]) -> List<Exchange> {
+  var rng = random.new(seed), exchanges = List<Exchange>()
+  loop {
+    player = rng.below(2)
+    line = random_move(edit rng)
+    var heard: List<Text> = ["", ""]
+    heard[player] = send(names[player], "{line}\n")
+    heard[1 - player] = receive(names[1 - player])
+    exchanges.push(Exchange { player, line, heard })
+    if heard[player].contains("The ends meet!") { return exchanges }
+  }
+}
+
+// The letters between each pair of brackets.
+fn stripes_in(text: Str) -> List<Text> {
+  text.words().filter_map(word => word.strip_prefix("[")?.strip_suffix("]")).map(each => copy each)
+}
+
+fn strand_in(text: Str) -> Text {
+  lines = text.lines().map(line => line.trim())
+  lines.filter(line => line.bytes.all(letter => "RYGBP".bytes.has(letter))).join("")
+}
+
+// The strand is a secret until the end, so each duel is played first, and then replayed in the
+// model.
+test "all that both players hear in a whole duel fits the strand that's laid out" with scenarios {
+  with_server(() => {
+    names = ["ann", "bob"]
+    connect(names)
+    var points = 0
+    for seed in 0..12 {
+      expect send("ann", "play\n") == waiting
+      second = send("bob", "play\n")
+      stripes = [stripes_in(receive("ann")), stripes_in(second)]
+      exchanges = play_at_random(seed, names)
+      endings = exchanges[exchanges.size - 1].heard
+      expect strand_in(endings[0]).size == 180 and strand_in(endings[0]) == strand_in(endings[1])
+
+      var model = Model(strand_in(endings[0]), stripes)
+      for exchange in exchanges { check_exchange(edit model, exchange, stripes) }
+      expect model.left() == 0
+
+      winner = if model.score(0) > model.score(1) { 0 } else { 1 }
+      for player, text in endings {
+        verdict = if player == winner { "You win" } else { "Your rival wins" }
+        expect text.contains(
+          "You {model.score(player)}, rival {model.score(1 - player)}. {verdict}"
+        )
+        expect text.contains(" {180 - model.waste()} in garments + {model.waste()} in waste + 0 in")
+        points += model.score(player)
+      }
+    }
+
+    expect points > 0
+  })
+}
+
+fn check_exchange(edit model: Model, exchange: Exchange, stripes: [List<Text>]) {
+  mover = exchange.player
+  rival = 1 - mover
+  if not model.play(mover, exchange.line) {
+    expect exchange.heard[mover].lines().size == 1 and exchange.heard[rival] == ""
+    return
+  }
+
+  if model.left() == 0 { return }
+  for player, text in exchange.heard {
+    expect text.contains(
+      "Your end: {model.ahead(player)}{if model.left() > 6 { "???" } else { "\n" }}"
+    )
+    expect stripes_in(text).all(allowed => stripes[player].has(allowed))
+  }
+
+  expect stripes_in(exchange.heard[rival]) == stripes[rival]
+  expect exchange.heard[rival].contains(
+    "You {model.score(rival)}, rival {model.score(mover)}. {model.left()} stitch"
+  )
 }
