@@ -7,6 +7,7 @@ pub type Command =
   | move(Move)
   | look
   | resign
+  | rules
   | help
   | quit
 
@@ -22,6 +23,7 @@ pub fn parse(line: [u8]) -> Command? {
     ["unravel", pieces] => :move(:unravel(try pieces.to_int()))
     ["look"] => :look
     ["resign"] => :resign
+    ["rules"] => :rules
     ["help"] => :help
     ["quit"] => :quit
     else => none

@@ -70,6 +70,15 @@ test "a slip or a long line gets one hint, and the connection stays open" with s
   })
 }
 
+test "the rules give each garment's shape, and fit a terminal" with scenarios {
+  with_server(() => {
+    connect(["ann"])
+    text = send("ann", "rules\n")
+    expect text.contains("\n  hat     4 stitches a row, 3 stripes, 4 points a stripe\n")
+    expect text.lines().all(line => line.size < 80)
+  })
+}
+
 test "a shutdown doesn't wait for a waiting player, and tells them" with scenarios {
   with_server(() => {
     connect(["ann"])

@@ -1,12 +1,14 @@
 // Puts a player's notices into words.
 import ./board
+import ./deal
 import ./duel { Move, Outcome, Refusal, View }
 import ./hall { Ending, Notice }
-import ./yarn { End }
+import ./pattern
+import ./yarn { Color, End, Garment }
 
 pub const welcome = """
   ONE BALL, TWO KNITTERS
-  Type `play` to meet a rival, or `help` to learn how.
+  Type `play` to meet a rival, `rules` to learn the game, or `help` for commands.
 
   """
 
@@ -17,10 +19,39 @@ pub const help = """
   unravel [N]    put your newest piece, or N of them, back on the ball
   look           show your board again
   resign         give up this duel
+  rules          explain the game
   help           show this
   quit           leave
 
   """
+
+pub fn rules() -> Text {
+  """
+    You and a rival share one ball of striped yarn, {deal.strand_length} stitches long. One of
+    you pulls from the outside, and the other from the center. You see only the
+    next {duel.sight} stitches at your own end, a letter for each:
+      {Color.all.map(color => "{color.letter} {color.name}").join("   ")}
+
+    On your turn, knit a row, wind off up to {duel.max_wind} stitches as waste, or unravel.
+    Unraveling puts your newest pieces, rows or waste, back on the ball just as
+    they were. You may do it {duel.unravels_per_duel} times, and take back any number each time.
+
+    Your patterns are secret. A stripe is {yarn.rows_per_stripe} rows, and scores if every stitch has
+    one of the colors in its [brackets]. A wrong stitch shows in lower case.
+    {Garment.all.map(garment => garment_text(garment)).join("\n")}
+    A garment whose stripes all score earns {pattern.garment_bonus} more. A scarf's row is longer than
+    you can see, so it's always a gamble.
+
+    When the ends meet, the higher score wins. A tie goes to the center, who
+    moves second.
+
+    """
+}
+
+fn garment_text(garment: Garment) -> Text {
+  shape = "{garment.width} stitches a row, {garment.stripe_count} stripes"
+  "  {garment.name.pad_end(6)}  {shape}, {garment.points} points a stripe"
+}
 
 pub const not_a_command = "That isn't a command. Type `help` for the list.\n"
 

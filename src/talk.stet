@@ -41,6 +41,7 @@ pub fn handle_connection(edit connection: listener.Connection) {
       some(:move(move)) => shared_state.change(Shared, (state, tx) => state.move(edit tx, id, move))
       some(:look) => shared_state.change(Shared, (state, tx) => state.look(edit tx, id))
       some(:resign) => shared_state.change(Shared, (state, tx) => state.resign(edit tx, id))
+      some(:rules) => connection.send(screen.rules())
       some(:help) => connection.send(screen.help)
       some(:quit) => return connection.send("Goodbye.\n")
       none => connection.send(screen.not_a_command)
