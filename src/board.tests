@@ -15,7 +15,7 @@ test "each knitter's board has their own end, patterns and work" {
   game.play(:outside, :wind(1))
   game.play(:center, :knit(:scarf))
   game.play(:outside, :knit(:hat))
-  expect draw_view(game.view(:outside)) == """
+  expect draw_view(:plain, game.view(:outside)) == """
     You 5, rival 0. 11 stitches in the ball. 3 unravels left.
       mitten [R] RRR RRR +5  [G] ... ...
       hat    [GB] yGGG ....  [RY] .... ....  [BP] .... ....
@@ -23,7 +23,7 @@ test "each knitter's board has their own end, patterns and work" {
       Your end: BBBBPP???
 
     """
-  expect draw_view(game.view(:center)) == """
+  expect draw_view(:plain, game.view(:center)) == """
     You 0, rival 5. 11 stitches in the ball. 3 unravels left.
       scarf  [RGB] RBBBGGGy ........  [RYP] ........ ........
       Behind you, newest first: scarf RBBBGGGY, waste RR, waste R
@@ -34,12 +34,13 @@ test "each knitter's board has their own end, patterns and work" {
 
 test "a flawless garment shows its bonus" {
   rows = "RRR RRR GGG GGG".words().map(row => Piece { purpose: :row(:mitten), colors: colors(row) })
-  expect draw_garments([pattern_of(:mitten, "R G")], rows)
+  expect draw_garments(:plain, [pattern_of(:mitten, "R G")], rows)
     == "  mitten [R] RRR RRR +5  [G] GGG GGG +5  bonus +5\n"
 }
 
 test "nothing is marked as unseen once all of the ball is in sight" {
-  expect draw_end(Duel.new(colors("RRGGBB"), [], []).view(:center)) == "  Your end: BBGGRR\n"
+  expect draw_end(:plain, Duel.new(colors("RRGGBB"), [], []).view(:center))
+    == "  Your end: BBGGRR\n"
 }
 
 test "the strand is laid out with where each stitch went" {
@@ -55,7 +56,7 @@ test "the strand is laid out with where each stitch went" {
   game.play(:center, :knit(:hat))
   game.play(:outside, :knit(:mitten))
   game.forfeit(:center)
-  expect draw_outcome(game.outcome() else panic("it isn't over"), :outside) == """
+  expect draw_outcome(:plain, game.outcome() else panic("it isn't over"), :outside) == """
     The whole strand, from the outside to the center:
 
       RRRYYRRRGGGBBBBPP
@@ -70,4 +71,9 @@ test "the strand is laid out with where each stitch went" {
       hat    [BP] PBBB ....  [RY] .... ....  [GB] .... ....
 
     """
+}
+
+test "in color, each stitch keeps its letter, and the color stops after it" {
+  expect draw_row(:ansi, colors("RB"), colors("R"))
+    == "\u{1b}[30;41mR\u{1b}[0m\u{1b}[30;44mb\u{1b}[0m"
 }

@@ -7,6 +7,7 @@ pub type Command =
   | move(Move)
   | look
   | resign
+  | color(is_on: Bool)
   | rules
   | help
   | quit
@@ -23,6 +24,8 @@ pub fn parse(line: [u8]) -> Command? {
     ["unravel", pieces] => :move(:unravel(try pieces.to_int()))
     ["look"] => :look
     ["resign"] => :resign
+    ["color", "on"] => :color(true)
+    ["color", "off"] => :color(false)
     ["rules"] => :rules
     ["help"] => :help
     ["quit"] => :quit

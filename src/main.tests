@@ -119,6 +119,16 @@ test "a rival is told of each move, but not of its colors or of a refusal" with 
   })
 }
 
+test "color is sent only to a player who has turned it on" with scenarios {
+  with_server(() => {
+    start_duel()
+    escape = "\u{1b}"
+    expect send("ann", "color on\nwind 1\n").contains(escape)
+    expect not receive("bob").contains(escape)
+    expect not send("ann", "color off\nlook\n").contains(escape)
+  })
+}
+
 test "resigning, quitting or hanging up gives the rival the duel" with scenarios {
   with_server(() => {
     start_duel()

@@ -1,5 +1,5 @@
 // Puts a player's notices into words.
-import ./board
+import ./board { Ink }
 import ./deal
 import ./duel { Move, Outcome, Refusal, View }
 import ./hall { Ending, Notice }
@@ -9,6 +9,7 @@ import ./yarn { Color, End, Garment }
 pub const welcome = """
   ONE BALL, TWO KNITTERS
   Type `play` to meet a rival, `rules` to learn the game, or `help` for commands.
+  In a terminal, `color on` shows the yarn in color.
 
   """
 
@@ -19,6 +20,7 @@ pub const help = """
   unravel [N]    put your newest piece, or N of them, back on the ball
   look           show your board again
   resign         give up this duel
+  color on|off   show the yarn in color, if your terminal can
   rules          explain the game
   help           show this
   quit           leave
@@ -55,17 +57,17 @@ fn garment_text(garment: Garment) -> Text {
 
 pub const not_a_command = "That isn't a command. Type `help` for the list.\n"
 
-pub fn notice_text(notice: Notice) -> Text {
+pub fn notice_text(ink: Ink, notice: Notice) -> Text {
   match notice {
     :waiting => "Waiting for a rival...\n"
     :started(end, view) => {
       clock = "A turn may take {hall.minutes_per_turn} minutes."
-      "\nYou have a rival, and you pull from the {end.name}. {clock}\n{turn_text(view)}"
+      "\nYou have a rival, and you pull from the {end.name}. {clock}\n{turn_text(ink, view)}"
     }
-    :you_moved(move, view) => "{own_move_text(move)}\n{result_text(move, view)}"
-    :rival_moved(move, view) => "\n{rival_move_text(move)}\n{turn_text(view)}"
-    :looked(view) => turn_text(view)
-    :ended(end, ending, outcome) => outcome_text(end, ending, outcome)
+    :you_moved(move, view) => "{own_move_text(move)}\n{result_text(ink, move, view)}"
+    :rival_moved(move, view) => "\n{rival_move_text(move)}\n{turn_text(ink, view)}"
+    :looked(view) => turn_text(ink, view)
+    :ended(end, ending, outcome) => outcome_text(ink, end, ending, outcome)
     :refused(reason) => "{refusal_text(reason)}\n"
     :not_in_a_duel => "You aren't in a duel. Type `play` to find one.\n"
     :already_in_a_duel => "Finish this duel first, or `resign`.\n"
@@ -73,18 +75,21 @@ pub fn notice_text(notice: Notice) -> Text {
 }
 
 // The board, and whose turn it is. After the last move there's neither, since the outcome follows.
-fn turn_text(view: View) -> Text {
+fn turn_text(ink: Ink, view: View) -> Text {
   if view.ball_size == 0 { return "" }
-  if not view.is_my_turn { return "{board.draw_view(view)}It's your rival's turn.\n" }
+  if not view.is_my_turn {
+    return "{board.draw_view(ink, view)}It's your rival's turn.\n"
+  }
+
   choices = "knit mitten|hat|scarf, wind 1-{duel.max_wind}, or unravel [N]"
-  "{board.draw_view(view)}Your turn: {choices}.\n"
+  "{board.draw_view(ink, view)}Your turn: {choices}.\n"
 }
 
 // Just the part of the board that the player's own move may have changed.
-fn result_text(move: Move, view: View) -> Text {
+fn result_text(ink: Ink, move: Move, view: View) -> Text {
   if view.ball_size == 0 { return "" }
   changed = view.patterns.filter(each => move == :knit(each.garment) or move is :unravel(_))
-  "{board.draw_garments(changed, view.pieces)}{board.draw_end(view)}It's your rival's turn.\n"
+  "{board.draw_garments(ink, changed, view.pieces)}{board.draw_end(ink, view)}It's your rival's turn.\n"
 }
 
 fn own_move_text(move: Move) -> Text {
@@ -115,7 +120,7 @@ fn refusal_text(reason: Refusal) -> Text {
   }
 }
 
-fn outcome_text(end: End, ending: Ending, outcome: Outcome) -> Text {
+fn outcome_text(ink: Ink, end: End, ending: Ending, outcome: Outcome) -> Text {
   has_won = outcome.winner == end
   mine = outcome.work(end).score
   theirs = outcome.work(yarn.other(end)).score
@@ -128,7 +133,7 @@ fn outcome_text(end: End, ending: Ending, outcome: Outcome) -> Text {
     ""
   }
 
-  "\n{ending_text(ending, has_won)} {board.draw_outcome(outcome, end)}\n"
+  "\n{ending_text(ending, has_won)} {board.draw_outcome(ink, outcome, end)}\n"
     + "You {mine}, rival {theirs}. {verdict}{how}! Type `play` for another duel.\n"
 }
 

@@ -3,6 +3,7 @@ import net
 import shared_state
 import tasks
 import server/listener
+import ./board { Ink }
 import ./command
 import ./hall { PlayerId, Shared }
 import ./screen
@@ -26,10 +27,11 @@ fn leave(id: PlayerId) {
 pub fn handle_connection(edit connection: listener.Connection) {
   guest = Guest { id: shared_state.change(Shared, (state, _) => state.enter()) }
   id = guest.id
+  var ink = Ink.plain
   connection.send(screen.welcome)
   loop {
     for notice in shared_state.change(Shared, (state, _) => state.take_notices(id)) {
-      connection.send(screen.notice_text(notice))
+      connection.send(screen.notice_text(ink, notice))
     }
 
     line = next_line(edit connection, id) else continue
@@ -41,6 +43,10 @@ pub fn handle_connection(edit connection: listener.Connection) {
       some(:move(move)) => shared_state.change(Shared, (state, tx) => state.move(edit tx, id, move))
       some(:look) => shared_state.change(Shared, (state, tx) => state.look(edit tx, id))
       some(:resign) => shared_state.change(Shared, (state, tx) => state.resign(edit tx, id))
+      some(:color(is_on)) => {
+        ink = if is_on { :ansi } else { :plain }
+        connection.send(if is_on { "Color is on.\n" } else { "Color is off.\n" })
+      }
       some(:rules) => connection.send(screen.rules())
       some(:help) => connection.send(screen.help)
       some(:quit) => return connection.send("Goodbye.\n")

@@ -1,11 +1,12 @@
 // The plain things that the game is made of.
 
-pub table Color | letter: Char {
-  red           | 'R'
-  yellow        | 'Y'
-  green         | 'G'
-  blue          | 'B'
-  purple        | 'P'
+// `ansi_background` is the code that gives a terminal's cell this color.
+pub table Color | letter: Char | ansi_background: Int {
+  red           | 'R'          | 41
+  yellow        | 'Y'          | 43
+  green         | 'G'          | 42
+  blue          | 'B'          | 44
+  purple        | 'P'          | 45
 }
 
 // Each knitter is known by the end that they pull from.
