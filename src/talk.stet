@@ -14,6 +14,7 @@ pub const options: listener.Options = listener.Options {
   idle_timeout: 30m,
   shutdown_timeout: 4s,
   files_per_connection: 0,
+  memory_per_connection: 64 << 10,  // Its buffers and half a duel were measured at under 40 KB.
   limits: tasks.Limits { cpu: :per_slice(10s), memory: 1 << 20 },
 }
 
