@@ -19,3 +19,19 @@
    yarn nor my patterns.
 5. We take turns. Nobody moves twice or touches my work, and a refused move costs me nothing.
 6. Every duel ends. My rival can't keep me there by unraveling, stalling or hanging up.
+
+## Other rules
+- The player who was waiting gets the outside. A second `play` replaces the word they're waiting on.
+- Commands and words ignore the case of ASCII letters. Blank lines are ignored.
+- A line that isn't a command, or is over 256 bytes, gets a hint. It doesn't close the connection,
+  since a typing slip would then lose the duel.
+- A refused move doesn't use up the turn or restart its clock.
+- A finished garment takes no more rows. A row or a wind that's longer than the ball is refused, so
+  the last stitches may have to be wound off.
+- The duel ends as soon as the ball is empty, so the last move can't be unraveled.
+- The yarn comes in bands of 3 to 8 stitches, though the one at the center may be cut shorter.
+  Counting from the outside, each run of five bands has every color once.
+- The two players' patterns are drawn separately. No garment has two stripes that are the same.
+- The strand is laid out after a forfeit too, and both players then return to the lobby.
+- Outside a duel, a connection that's silent for 30 minutes is closed, even if it's waiting for a rival.
+- A shutdown says goodbye to everyone and doesn't wait for duels to finish.
