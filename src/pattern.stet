@@ -47,8 +47,6 @@ pub fn Pattern.score(self, pieces: [Piece]) -> Int {
   rows = rows_of(pieces, @garment)
   var scoring = 0
   for stripe in 0..@stripes.size {
-    invariant scoring == flawless_stripes(self, rows, stripe)
-
     if @stripe_scores(rows, stripe) { scoring += 1 }
   }
 

@@ -86,11 +86,7 @@ fn colors_of(pieces: [Piece]) -> List<Color> {
   claim result == joined(pieces)
 
   var colors = List<Color>()
-  for at, piece in pieces {
-    invariant colors == joined(pieces[..at])
-
-    colors.extend(piece.colors)
-  }
+  for piece in pieces { colors.extend(piece.colors) }
 
   colors
 }
@@ -111,9 +107,7 @@ fn stitches_of(pieces: [Piece], end: End) -> List<Stitch> {
   claim result.map(stitch => stitch.color) == joined(pieces)
 
   var stitches = List<Stitch>()
-  for at, piece in pieces {
-    invariant stitches.map(stitch => stitch.color) == joined(pieces[..at])
-
+  for piece in pieces {
     stitches += piece.colors.map(color => Stitch { color, place: :pulled(end, piece.purpose) })
   }
 
