@@ -109,6 +109,7 @@ pub fn Duel.play(edit self, end: End, move: Move) fails Refusal {
 
 pub fn Duel.forfeit(edit self, end: End) {
   require not @is_over()
+  claim @forfeited_by == end
 
   @forfeited_by = end
 }
@@ -176,8 +177,12 @@ pub fn Duel.outcome(self) -> Outcome? {
   // Nobody wins by forfeiting, or with fewer points than a rival who stayed.
   claim if result is some(outcome) {
     loser = other(outcome.winner)
-    @forfeited_by == loser
-      or (@forfeited_by is none and outcome.work(outcome.winner).score >= outcome.work(loser).score)
+    @forfeited_by == loser or (@forfeited_by is none and @score(outcome.winner) >= @score(loser))
+  }
+
+  // Each knitter is shown with their own score.
+  claim if result is some(outcome) {
+    every end: End { outcome.work(end).score == @score(end) }
   }
 
   if not @is_over() { return none }
