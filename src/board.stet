@@ -35,7 +35,8 @@ pub fn draw_view(ink: Ink, view: View) -> Text {
 }
 
 pub fn draw_end(ink: Ink, view: View) -> Text {
-  "  Your end: {letters(ink, view.ahead)}{if view.ball_size > view.ahead.size { "???" } else { "" }}\n"
+  unseen = if view.ball_size > view.ahead.size { "???" } else { "" }
+  "  Your end: {letters(ink, view.ahead)}{unseen}\n"
 }
 
 fn draw_piece(ink: Ink, piece: Piece) -> Text {

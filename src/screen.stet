@@ -89,7 +89,8 @@ fn turn_text(ink: Ink, view: View) -> Text {
 fn result_text(ink: Ink, move: Move, view: View) -> Text {
   if view.ball_size == 0 { return "" }
   changed = view.patterns.filter(each => move == :knit(each.garment) or move is :unravel(_))
-  "{board.draw_garments(ink, changed, view.pieces)}{board.draw_end(ink, view)}It's your rival's turn.\n"
+  garments = board.draw_garments(ink, changed, view.pieces)
+  "{garments}{board.draw_end(ink, view)}It's your rival's turn.\n"
 }
 
 fn own_move_text(move: Move) -> Text {
