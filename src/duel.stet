@@ -1,5 +1,5 @@
 // The rules of one duel. Its fields are private, because they hold what the knitters mustn't see.
-import ./pattern { Pattern }
+import ./pattern { Pattern, points_earned }
 import ./strand { Stitch, Strand, Tally, ball_from }
 import ./yarn { Color, End, Garment, Piece, other, rows_of }
 
@@ -114,7 +114,17 @@ pub fn Duel.forfeit(edit self, end: End) {
   @forfeited_by = end
 }
 
+// A knitter's total is what their own pieces earn against each of their own patterns.
+spec fn total(duel: Duel, end: End) -> Int {
+  match end {
+    :outside => duel.outside.patterns.sum(design => points_earned(design, duel.strand.outside))
+    :center => duel.center.patterns.sum(design => points_earned(design, duel.strand.center))
+  }
+}
+
 fn Duel.score(self, end: End) -> Int {
+  claim result == total(self, end)
+
   @knitter(end).patterns.sum(pattern => pattern.score(@strand.pieces(end)))
 }
 
@@ -132,6 +142,7 @@ pub data View {
 
 pub fn Duel.view(self, end: End) -> View {
   claim result.ahead == ball_from(@strand, end)[..min(6, @strand.ball.size)]
+  claim result.score == total(self, end) and result.rival_score == total(self, other(end))
 
   View {
     is_my_turn: end == @turn,
@@ -153,7 +164,7 @@ pub proof fn view_hides_the_rest(a: Duel, b: Duel, end: End) {
   require ball_from(a.strand, end)[..min(6, a.strand.ball.size)]
     == ball_from(b.strand, end)[..min(6, b.strand.ball.size)]
 
-  claim if a.score(other(end)) == b.score(other(end)) { a.view(end) == b.view(end) }
+  claim if total(a, other(end)) == total(b, other(end)) { a.view(end) == b.view(end) }
 }
 
 pub data Work { patterns: List<Pattern>, pieces: List<Piece>, score: Int }
@@ -177,12 +188,18 @@ pub fn Duel.outcome(self) -> Outcome? {
   // Nobody wins by forfeiting, or with fewer points than a rival who stayed.
   claim if result is some(outcome) {
     loser = other(outcome.winner)
-    @forfeited_by == loser or (@forfeited_by is none and @score(outcome.winner) >= @score(loser))
+    @forfeited_by == loser
+      or (@forfeited_by is none and total(self, outcome.winner) >= total(self, loser))
+  }
+
+  // A tie goes to the center.
+  claim if result is some(outcome) and @forfeited_by is none {
+    (outcome.winner == :outside) == (total(self, :outside) > total(self, :center))
   }
 
   // Each knitter is shown with their own score.
   claim if result is some(outcome) {
-    every end: End { outcome.work(end).score == @score(end) }
+    every end: End { outcome.work(end).score == total(self, end) }
   }
 
   if not @is_over() { return none }

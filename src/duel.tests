@@ -21,6 +21,33 @@ test "each knitter scores by their own pattern, and unraveling takes the points 
   expect duel.score(:outside) == 0
 }
 
+test "a perfect set is worth 51, at either end" {
+  end = each(End.all)
+  patterns = [
+    pattern_of(:mitten, "R G"),
+    pattern_of(:hat, "RY GB BP"),
+    pattern_of(:scarf, "RYG GBP"),
+  ]
+  needed = "RRRRRRGGGGGG" + "RRYYYYYYGGGGBBBBPPPPPPBB" + "RRRRYYYYGGGGGGGGBBBBBBBBPPPPGGGG"
+  letters = colors(needed + "Y".repeat(14))  // The rival winds off a stitch in each turn.
+  var duel =
+    Duel.new(if end == :outside { letters } else { letters.reversed() }, patterns, patterns)
+  var scores = List<Int>()
+  for garment in Garment.all {
+    for _ in 0..garment.row_count() {
+      if end == :center { duel.play(:outside, :wind(1)) }
+      duel.play(end, :knit(garment))
+      if end == :outside { duel.play(:center, :wind(1)) }
+      scores.push(duel.view(end).score)
+    }
+  }
+
+  expect scores == [0, 5, 5, 15, 15, 19, 19, 23, 23, 32, 32, 39, 39, 51]
+  expect duel.view(other(end)).rival_score == 51
+  outcome = duel.outcome() else panic("the ends have met")
+  expect (outcome.winner, outcome.work(end).score, outcome.work(other(end)).score) == (end, 51, 0)
+}
+
 test "a finished garment takes no more rows" {
   var duel = mitten_duel("R".repeat(30))
   for _ in 0..4 {

@@ -37,9 +37,20 @@ spec fn flawless_stripes(pattern: Pattern, rows: [Piece], among_first: Int) -> I
     .count(stripe => is_flawless(rows, stripe, pattern.stripes.get(stripe) else []))
 }
 
+// What `pieces` are worth against one pattern. It has its own copy of README.md's numbers, and
+// picks out the rows itself, so that a slip in yarn.stet can't change the rule along with the code.
+pub spec fn points_earned(design: Pattern, pieces: [Piece]) -> Int {
+  rows = pieces.filter(piece => piece.purpose == :row(design.garment))
+  flawless = flawless_stripes(design, rows, design.stripes.size)
+  match design.garment {
+    :mitten => 5 * flawless + if flawless == 2 { 5 } else { 0 }
+    :hat => 4 * flawless + if flawless == 3 { 5 } else { 0 }
+    :scarf => 7 * flawless + if flawless == 2 { 5 } else { 0 }
+  }
+}
+
 pub fn Pattern.score(self, pieces: [Piece]) -> Int {
-  spec flawless = flawless_stripes(self, rows_of(pieces, @garment), @stripes.size)
-  claim result == flawless * @garment.points + if flawless == @stripes.size { 5 } else { 0 }
+  claim result == points_earned(self, pieces)
 
   // Waste, and the rows of other garments, never earn this pattern's points.
   claim if not pieces.any(piece => piece.purpose == :row(@garment)) { result == 0 }

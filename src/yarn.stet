@@ -17,6 +17,8 @@ pub table other(end: End) -> End {
   :center  => :outside
 }
 
+claim every end: End { other(end) != end }
+
 // `width` is the number of stitches in a row. Each of a garment's stripes allows `color_count`
 // colors, and is worth `points`.
 pub table Garment | width: u8 | stripe_count: u8 | color_count: u8 | points: u8 {
