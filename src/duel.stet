@@ -1,6 +1,6 @@
 // The rules of one duel. Its fields are private, because they hold what the knitters mustn't see.
 import ./pattern { Pattern, points_earned }
-import ./strand { Stitch, Strand, Tally, ball_from }
+import ./strand { Stitch, Strand, Tally, ball_from, has_pulled, has_unraveled }
 import ./yarn { Color, End, Garment, Piece, other, rows_of }
 
 pub const sight = 6  // shorter than a scarf's row, so that one is always a gamble
@@ -35,7 +35,10 @@ pub type Duel {
   }
 
 pub fn Duel.new(colors: [Color], outside: [Pattern], center: [Pattern]) -> Duel {
-  claim result.strand.original == colors
+  claim result.strand.original == colors and result.strand.ball == colors
+  claim result.outside == Knitter { patterns: outside, unravels_left: 3 }
+  claim result.center == Knitter { patterns: center, unravels_left: 3 }
+  claim result.turn == :outside and result.forfeited_by is none
 
   Duel {
     strand: Strand.new(colors),
@@ -45,6 +48,8 @@ pub fn Duel.new(colors: [Color], outside: [Pattern], center: [Pattern]) -> Duel 
 }
 
 fn Duel.knitter(self, end: End) -> read Knitter {
+  claim (end == :outside and result == @outside) or (end == :center and result == @center)
+
   if end == :outside { @outside } else { @center }
 }
 
@@ -71,6 +76,31 @@ fn Duel.refusal(self, end: End, move: Move) -> Refusal? {
   }
 }
 
+// The claims below have their own copy of README.md's numbers, so that a slip in a constant can't
+// change a rule along with the code.
+spec fn row_width(garment: Garment) -> Int {
+  match garment {
+    :mitten => 3
+    :hat => 4
+    :scarf => 8
+  }
+}
+
+spec fn is_allowed(duel: Duel, end: End, move: Move) -> Bool {
+  pieces = duel.strand.pieces(end)
+  left = duel.strand.ball.size
+  fits = match move {
+    :knit(garment) => {
+      rows = pieces.count(piece => piece.purpose == :row(garment))
+      row_width(garment) <= left and rows < if garment == :hat { 6 } else { 4 }
+    }
+    :wind(stitches) => 1 <= stitches <= min(6, left)
+    :unravel(count) => 1 <= count <= pieces.size and duel.knitter(end).unravels_left > 0
+  }
+
+  fits and end == duel.turn and left > 0 and duel.forfeited_by is none
+}
+
 // No duel can go on for more moves than this.
 spec fn moves_left(duel: Duel) -> Int {
   unravels = duel.outside.unravels_left + duel.center.unravels_left
@@ -84,6 +114,22 @@ pub fn Duel.play(edit self, end: End, move: Move) fails Refusal {
   }
 
   claim if fails { self == old self }
+
+  // A move is refused just when the rules don't allow it.
+  claim succeeds == is_allowed(old self, end, move)
+
+  // It does the move that was asked for. Only unraveling uses up an unravel, and no move forfeits.
+  claim if succeeds {
+    match move {
+      :knit(garment) => has_pulled(old @strand, @strand, end, :row(garment), row_width(garment))
+      :wind(stitches) => has_pulled(old @strand, @strand, end, :waste, stitches)
+      :unravel(count) => has_unraveled(old @strand, @strand, end, count)
+    }
+  }
+
+  claim @knitter(end).unravels_left
+    == (old self).knitter(end).unravels_left - Int(succeeds and move is :unravel(_))
+  claim @forfeited_by == old @forfeited_by
 
   // Nobody touches their rival's work.
   claim @strand.pieces(other(end)) == (old @strand).pieces(other(end))
@@ -109,7 +155,7 @@ pub fn Duel.play(edit self, end: End, move: Move) fails Refusal {
 
 pub fn Duel.forfeit(edit self, end: End) {
   require not @is_over()
-  claim @forfeited_by == end
+  claim self == Duel { ..old self, forfeited_by: end }
 
   @forfeited_by = end
 }

@@ -83,6 +83,22 @@ test "a knitter may unravel three times, and only what they've pulled" {
   expect duel.play(:outside, :unravel(1)) fails :no_unravels_left
 }
 
+test "one unravel can take back any number of pieces, and then the board is as it was" {
+  count = each(1, 6, 7, 40)
+  var duel = mitten_duel("RYGBP".repeat(20))
+  duel.play(:outside, :knit(:mitten))
+  duel.play(:center, :wind(1))
+  before = duel.view(:outside)
+  for _ in 0..count {
+    for end in End.all { duel.play(end, :wind(1)) }
+  }
+
+  expect duel.play(:outside, :unravel(count + 2)) fails :bad_piece_count
+  duel.play(:outside, :unravel(count))
+  expect duel.view(:outside)
+    == View { ..before, is_my_turn: false, ball_size: before.ball_size - count, unravels_left: 2 }
+}
+
 test "the higher score wins when the ends meet, and a tie goes to the center" {
   (letters, winner) =
     each(("RRRRRRYYYYYY", End.outside), ("YYYYYYBBBBBB", End.center), ("RRRRRRBBBBBB", End.center))

@@ -31,6 +31,8 @@ pub fn Strand.new(colors: [Color]) -> Strand {
 
 // What the knitter at `end` has pulled, oldest first.
 pub fn Strand.pieces(self, end: End) -> [Piece] {
+  claim (end == :outside and result == @outside) or (end == :center and result == @center)
+
   if end == :outside { @outside } else { @center }
 }
 
@@ -44,11 +46,24 @@ pub fn Strand.peek(self, end: End, length: Size) -> List<Color> {
   }
 }
 
+// The next `length` stitches at `end` have left the ball, and are that knitter's newest piece.
+pub spec fn has_pulled(
+  before: Strand,
+  after: Strand,
+  end: End,
+  purpose: Purpose,
+  length: Int,
+) -> Bool {
+  ahead = ball_from(before, end)
+  0 <= length <= ahead.size
+    and after.pieces(end) == before.pieces(end) + [Piece { purpose, colors: ahead[..length] }]
+    and ball_from(after, end) == ahead[length..]
+}
+
 pub fn Strand.pull(edit self, end: End, purpose: Purpose, length: Size) {
   require length <= @ball.size
 
-  spec pulled = Piece { purpose, colors: ball_from(old self, end)[..length] }
-  claim @pieces(end) == (old self).pieces(end) + [pulled]
+  claim has_pulled(old self, self, end, purpose, length)
   claim @pieces(yarn.other(end)) == (old self).pieces(yarn.other(end))
   claim @ball.size == (old @ball).size - length
 
@@ -65,16 +80,22 @@ pub fn Strand.pull(edit self, end: End, purpose: Purpose, length: Size) {
   }
 }
 
+// Just the newest `count` pieces at `end` are gone. That knitter will pull the same colors again,
+// in the same order, and then the rest of the ball.
+pub spec fn has_unraveled(before: Strand, after: Strand, end: End, count: Int) -> Bool {
+  pieces = before.pieces(end)
+  kept = pieces.size - count
+  0 <= kept <= pieces.size
+    and after.pieces(end) == pieces[..kept]
+    and ball_from(after, end) == joined(pieces[kept..]) + ball_from(before, end)
+}
+
 // Puts the newest `count` pieces at `end` back on the ball.
 pub fn Strand.unravel(edit self, end: End, count: Size) {
   require count <= @pieces(end).size
 
-  spec kept = (old self).pieces(end).size - count
-  claim @pieces(end) == (old self).pieces(end)[..kept]
+  claim has_unraveled(old self, self, end, count)
   claim @pieces(yarn.other(end)) == (old self).pieces(yarn.other(end))
-
-  // The knitter will pull the same colors again, in the same order, and then the rest of the ball.
-  claim ball_from(self, end) == joined((old self).pieces(end)[kept..]) + ball_from(old self, end)
 
   match end {
     :outside => @ball = colors_of(@outside.split_off(@outside.size - count)) + @ball
