@@ -188,6 +188,9 @@ pub data View {
 
 pub fn Duel.view(self, end: End) -> View {
   claim result.ahead == ball_from(@strand, end)[..min(6, @strand.ball.size)]
+  claim result.is_my_turn == (end == @turn) and result.ball_size == @strand.ball.size
+  claim result.patterns == @knitter(end).patterns and result.pieces == @strand.pieces(end)
+  claim result.unravels_left == @knitter(end).unravels_left
   claim result.score == total(self, end) and result.rival_score == total(self, other(end))
 
   View {
@@ -213,12 +216,28 @@ pub proof fn view_hides_the_rest(a: Duel, b: Duel, end: End) {
   claim if total(a, other(end)) == total(b, other(end)) { a.view(end) == b.view(end) }
 }
 
+// Whether a move is refused, and why, follows from the knitter's own board. So trying moves tells
+// them nothing new. Nothing calls this: it's here to be proved.
+pub fn refusals_hide_the_rest(edit a: Duel, edit b: Duel, end: End, move: Move) -> Bool {
+  claim result
+
+  if a.is_over() or b.is_over() or a.view(end) != b.view(end) { return true }
+  answer_to(edit a, end, move) == answer_to(edit b, end, move)
+}
+
+fn answer_to(edit duel: Duel, end: End, move: Move) -> Refusal? {
+  duel.play(end, move) catch reason { return reason }
+  none
+}
+
 pub data Work { patterns: List<Pattern>, pieces: List<Piece>, score: Int }
 
 // Everything about a duel that's over.
 pub data Outcome { winner: End, outside: Work, center: Work, stitches: List<Stitch>, tally: Tally }
 
 pub fn Outcome.work(self, end: End) -> read Work {
+  claim (end == :outside and result == @outside) or (end == :center and result == @center)
+
   if end == :outside { @outside } else { @center }
 }
 
@@ -243,9 +262,14 @@ pub fn Duel.outcome(self) -> Outcome? {
     (outcome.winner == :outside) == (total(self, :outside) > total(self, :center))
   }
 
-  // Each knitter is shown with their own score.
+  // Each knitter is shown with their own patterns, pieces and score.
   claim if result is some(outcome) {
-    every end: End { outcome.work(end).score == total(self, end) }
+    every end: End {
+      work = outcome.work(end)
+      work.patterns == @knitter(end).patterns
+        and work.pieces == @strand.pieces(end)
+        and work.score == total(self, end)
+    }
   }
 
   if not @is_over() { return none }
