@@ -94,6 +94,17 @@ fn Hall.stop_waiting(edit self, id: PlayerId) {
 }
 
 fn Hall.start_match(edit self, edit tx: Tx, outside: PlayerId, center: PlayerId) {
+  // Each duel has a strand of its own, and each knitter has a draw of their own. If one draw served
+  // both, they'd know each other's secret.
+  claim Duel.new.calls.size == 1
+  claim before Duel.new(colors, first, second) {
+    draws = deal.draw_patterns.calls
+    (last deal.dye_strand() returned dyed and dyed == colors)
+      and draws.size == 2
+      and draws[0].result == first
+      and draws[1].result == second
+  }
+
   @last_id += 1
   match_id = MatchId(@last_id)
   dealt = Duel.new(deal.dye_strand(), deal.draw_patterns(), deal.draw_patterns())

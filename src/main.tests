@@ -222,6 +222,31 @@ fn strand_in(text: Str) -> Text {
   lines.filter(line => line.bytes.all(letter => "RYGBP".bytes.has(letter))).join("")
 }
 
+// Any two draws may agree by chance, so this counts how often they do. A mitten's stripe allows one
+// of 5 colors, and the others allow one of 10 sets of colors.
+test "a player's patterns are no guide to their rival's, or to the next duel's" with scenarios {
+  with_server(() => {
+    connect(["ann", "bob"])
+    var strands = Set<Text>(), hands = List<List<Text>>()
+    for _ in 0..60 {
+      expect send("ann", "play\n") == waiting
+      hands.push(stripes_in(send("bob", "play\n")))
+      hands.push(stripes_in(receive("ann")))
+      strands.add(strand_in(send("bob", "resign\n")))
+      _ = receive("ann")
+    }
+
+    expect strands.size == 60
+    expect Set.of(hands).size >= 118  // There are about 1.3 million.
+    for mine in 0..7 {
+      expect Set.of(hands.map(hand => hand[mine])).size == if mine < 2 { 5 } else { 10 }
+      for theirs in 0..7 {
+        expect hands.chunks(2).list().count(pair => pair[0][mine] == pair[1][theirs]) < 30
+      }
+    }
+  })
+}
+
 // The strand is a secret until the end, so each duel is played first, and then replayed in the
 // model.
 test "all that both players hear in a whole duel fits the strand that's laid out" with scenarios {
