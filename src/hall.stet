@@ -50,6 +50,33 @@ pub type Hall {
   waiting: Table<Text, PlayerId> = Table(),  // by the word that they gave to `play`
   matches: Table<MatchId, Match> = Table(),
 }
+  // A player has a seat just when that duel has them at that end. So nobody is in two duels, plays
+  // against themselves, or is left in a duel that has gone.
+  claim every id: PlayerId {
+    if @players.get(id)?.place is some(:seated(match_id, end)) {
+      @matches.get(match_id) is some(game) and game.player(end) == id
+    }
+  }
+
+  claim every match_id: MatchId {
+    if @matches.get(match_id) is some(game) {
+      @players.get(game.outside)?.place == :seated(match_id, :outside)
+        and @players.get(game.center)?.place == :seated(match_id, :center)
+    }
+  }
+
+  // Whoever is listed under a word is still here, and waiting on that word.
+  claim every word: Text {
+    if @waiting.get(word) is some(id) { @players.get(id)?.place == :waiting(word) }
+  }
+
+  // No id is given out twice.
+  claim every id: PlayerId {
+    if @players.has(id) { Int(id) <= @last_id }
+  }
+  claim every match_id: MatchId {
+    if @matches.has(match_id) { Int(match_id) <= @last_id }
+  }
 
 fn Hall.visit_tables(edit self, edit visitor: Visitor) {
   @players.visit(edit visitor)
@@ -94,6 +121,9 @@ fn Hall.stop_waiting(edit self, id: PlayerId) {
 }
 
 fn Hall.start_match(edit self, edit tx: Tx, outside: PlayerId, center: PlayerId) {
+  proved require outside != center
+  proved require @players.get(outside)?.place == :lobby and @players.get(center)?.place == :lobby
+
   // Each duel has a strand of its own, and each knitter has a draw of their own. If one draw served
   // both, they'd know each other's secret.
   claim Duel.new.calls.size == 1
@@ -109,12 +139,11 @@ fn Hall.start_match(edit self, edit tx: Tx, outside: PlayerId, center: PlayerId)
   match_id = MatchId(@last_id)
   dealt = Duel.new(deal.dye_strand(), deal.draw_patterns(), deal.draw_patterns())
   game = Match { duel: dealt, outside, center, deadline: next_deadline() }
-  for end in End.all {
-    @players.at_to_edit(game.player(end)).place = :seated(match_id, end)
-    @tell(edit tx, game.player(end), :started(end, game.duel.view(end)))
-  }
-
+  @players.at_to_edit(outside).place = :seated(match_id, :outside)
+  @players.at_to_edit(center).place = :seated(match_id, :center)
   @matches.put(match_id, game)
+  @tell(edit tx, outside, :started(:outside, game.duel.view(:outside)))
+  @tell(edit tx, center, :started(:center, game.duel.view(:center)))
 }
 
 pub fn Hall.move(edit self, edit tx: Tx, id: PlayerId, move: Move) {
@@ -181,11 +210,10 @@ fn Hall.forfeit(edit self, edit tx: Tx, match_id: MatchId, end: End, ending: End
 fn Hall.end_match(edit self, edit tx: Tx, match_id: MatchId, ending: Ending) {
   game = copy @matches.at(match_id)
   outcome = game.duel.outcome() else panic("a match ends only when its duel is over")
-  for end in End.all {
-    @players.at_to_edit(game.player(end)).place = :lobby
-    @tell(edit tx, game.player(end), :ended(end, ending, outcome))
-  }
-
+  @tell(edit tx, game.outside, :ended(:outside, ending, outcome))
+  @tell(edit tx, game.center, :ended(:center, ending, outcome))
+  @players.at_to_edit(game.outside).place = :lobby
+  @players.at_to_edit(game.center).place = :lobby
   @matches.remove(match_id)
 }
 
