@@ -222,7 +222,32 @@ pub fn Hall.is_seated(self, id: PlayerId) -> Bool { @players.at(id).place is :se
 // Wakes the player's connection when there's a notice for it.
 pub fn doorbell(id: PlayerId) -> tasks.Notify { notice_added.derive(Int(id)) }
 
+// A board has to be the present one of the player's own end, in their own duel. An outcome has to
+// be that duel's, which has none until it's over. The other notices hold no yarn and no patterns.
+spec fn may_hear(hall: Hall, id: PlayerId, notice: Notice) -> Bool {
+  seat = seat_of(hall, id)
+  match notice {
+    :started(told_end, view) =>
+      seat is some(Seat { duel: game, end }) and told_end == end and view == game.view(end)
+    :you_moved(_, view) | :rival_moved(_, view) | :looked(view) =>
+      seat is some(Seat { duel: game, end }) and view == game.view(end)
+    :ended(told_end, _, outcome) =>
+      seat is some(Seat { duel: game, end }) and told_end == end and game.outcome() == outcome
+    :waiting | :refused(_) | :not_in_a_duel | :already_in_a_duel => true
+  }
+}
+
+spec data Seat { duel: Duel, end: End }
+
+spec fn seat_of(hall: Hall, id: PlayerId) -> Seat? {
+  :seated(match_id, end) = (try hall.players.get(id)).place else return none
+  Seat { duel: (try hall.matches.get(match_id)).duel, end }
+}
+
+// Every notice goes through here, so each caller has to prove that the player may hear it.
 fn Hall.tell(edit self, edit tx: Tx, id: PlayerId, take notice: Notice) {
+  proved require may_hear(self, id, notice)
+
   @players.at_to_edit(id).outbox.push(notice)
   tx.wake_all(doorbell(id))
 }
