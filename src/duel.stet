@@ -153,6 +153,15 @@ pub fn Duel.play(edit self, end: End, move: Move) fails Refusal {
   @turn = other(end)
 }
 
+pub type Attempt = played(Duel) | refused(Refusal)
+
+// What would come of a move. This is for claims, which can't call `play` since it edits the duel.
+pub fn Duel.after(self, end: End, move: Move) -> Attempt {
+  var next = copy self
+  next.play(end, move) catch reason { return :refused(reason) }
+  :played(next)
+}
+
 pub fn Duel.forfeit(edit self, end: End) {
   require not @is_over()
   claim self == Duel { ..old self, forfeited_by: end }
@@ -217,17 +226,11 @@ pub proof fn view_hides_the_rest(a: Duel, b: Duel, end: End) {
 }
 
 // Whether a move is refused, and why, follows from the knitter's own board. So trying moves tells
-// them nothing new. Nothing calls this: it's here to be proved.
-pub fn refusals_hide_the_rest(edit a: Duel, edit b: Duel, end: End, move: Move) -> Bool {
-  claim result
+// them nothing new.
+pub proof fn refusals_hide_the_rest(a: Duel, b: Duel, end: End, move: Move) {
+  require not a.is_over() and not b.is_over() and a.view(end) == b.view(end)
 
-  if a.is_over() or b.is_over() or a.view(end) != b.view(end) { return true }
-  answer_to(edit a, end, move) == answer_to(edit b, end, move)
-}
-
-fn answer_to(edit duel: Duel, end: End, move: Move) -> Refusal? {
-  duel.play(end, move) catch reason { return reason }
-  none
+  claim if a.after(end, move) is :refused(reason) { b.after(end, move) == :refused(reason) }
 }
 
 pub data Work { patterns: List<Pattern>, pieces: List<Piece>, score: Int }

@@ -146,7 +146,56 @@ fn Hall.start_match(edit self, edit tx: Tx, outside: PlayerId, center: PlayerId)
   @tell(edit tx, center, :started(:center, game.duel.view(:center)))
 }
 
+// The player's outbox has gained just these notices.
+spec fn was_told(before: Hall, after: Hall, id: PlayerId, notices: [Notice]) -> Bool {
+  before.players.get(id) is some(was)
+    and after.players.get(id) is some(player)
+    and player.outbox == was.outbox + notices
+}
+
+// Nothing has changed for any other duel, or for anyone who isn't in this one.
+spec fn touches_only(before: Hall, after: Hall, match_id: MatchId) -> Bool {
+  game = before.matches.get(match_id) else return false
+  (every other: MatchId {
+    other == match_id or identical(after.matches.get(other), before.matches.get(other))
+  })
+    and (every other: PlayerId {
+      other == game.outside
+        or other == game.center
+        or identical(after.players.get(other), before.players.get(other))
+    })
+}
+
 pub fn Hall.move(edit self, edit tx: Tx, id: PlayerId, move: Move) {
+  claim if (old @players).get(id)?.place is some(:seated(match_id, _)) {
+    touches_only(old self, self, match_id)
+  }
+
+  // The move is played as it was asked for, at the player's own end, and this is all that the two
+  // are told of it. A refusal doesn't restart the clock, and the rival doesn't hear of it.
+  claim if (old @players).get(id)?.place is some(:seated(match_id, end))
+      and (old @matches).get(match_id) is some(game) {
+    rival_end = yarn.other(end)
+    rival = game.player(rival_end)
+    match game.duel.after(end, move) {
+      :refused(reason) => identical(@matches.get(match_id), some(game))
+        and was_told(old self, self, id, [:refused(reason)])
+        and was_told(old self, self, rival, [])
+      :played(next) => {
+        mine: Notice = :you_moved(move, next.view(end))
+        theirs: Notice = :rival_moved(move, next.view(rival_end))
+        match next.outcome() {
+          none => @matches.get(match_id)?.duel == next
+            and was_told(old self, self, id, [mine])
+            and was_told(old self, self, rival, [theirs])
+          some(outcome) => not @matches.has(match_id)
+            and was_told(old self, self, id, [mine, :ended(end, :ends_met, outcome)])
+            and was_told(old self, self, rival, [theirs, :ended(rival_end, :ends_met, outcome)])
+        }
+      }
+    }
+  }
+
   :seated(match_id, end) = @players.at(id).place else return @tell(edit tx, id, :not_in_a_duel)
   @matches.at_to_edit(match_id).duel.play(end, move) catch reason {
     return @tell(edit tx, id, :refused(reason))
@@ -208,6 +257,12 @@ fn Hall.forfeit(edit self, edit tx: Tx, match_id: MatchId, end: End, ending: End
 
 // Tells both players the outcome, and returns them to the lobby.
 fn Hall.end_match(edit self, edit tx: Tx, match_id: MatchId, ending: Ending) {
+  claim touches_only(old self, self, match_id) and not @matches.has(match_id)
+  claim (old @matches).get(match_id) is some(game)
+    and game.duel.outcome() is some(outcome)
+    and was_told(old self, self, game.outside, [:ended(:outside, ending, outcome)])
+    and was_told(old self, self, game.center, [:ended(:center, ending, outcome)])
+
   game = copy @matches.at(match_id)
   outcome = game.duel.outcome() else panic("a match ends only when its duel is over")
   @tell(edit tx, game.outside, :ended(:outside, ending, outcome))
