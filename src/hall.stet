@@ -94,6 +94,11 @@ pub fn Hall.enter(edit self) -> PlayerId {
 }
 
 pub fn Hall.leave(edit self, edit tx: Tx, id: PlayerId) {
+  claim not @players.has(id)
+  claim if (old @players).get(id)?.place is some(:seated(match_id, end)) {
+    has_forfeited(old self, self, match_id, end, :left)
+  }
+
   if not @players.has(id) { return }  // A cleanup that was interrupted runs again.
   if @players.at(id).place is :seated(match_id, end) { @forfeit(edit tx, match_id, end, :left) }
   @stop_waiting(id)
@@ -220,6 +225,10 @@ pub fn Hall.look(edit self, edit tx: Tx, id: PlayerId) {
 }
 
 pub fn Hall.resign(edit self, edit tx: Tx, id: PlayerId) {
+  claim if (old @players).get(id)?.place is some(:seated(match_id, end)) {
+    has_forfeited(old self, self, match_id, end, :resigned)
+  }
+
   :seated(match_id, end) = @players.at(id).place else return @tell(edit tx, id, :not_in_a_duel)
   @forfeit(edit tx, match_id, end, :resigned)
 }
@@ -243,6 +252,14 @@ pub fn watch_the_clock() {
 }
 
 fn Hall.call_time(edit self, edit tx: Tx, match_id: MatchId, now: MonotonicTime) {
+  // The knitter whose turn it is loses at the deadline, and nobody loses before it.
+  claim if (old @matches).get(match_id) is some(game) and now >= game.deadline {
+    late: End = if game.duel.view(:outside).is_my_turn { :outside } else { :center }
+    has_forfeited(old self, self, match_id, late, :out_of_time)
+  } else {
+    identical(self, old self)
+  }
+
   // Its players may have moved or left since it was found to be overdue.
   game = @matches.get(match_id) else return
   if not game.is_overdue(now) { return }
@@ -250,7 +267,29 @@ fn Hall.call_time(edit self, edit tx: Tx, match_id: MatchId, now: MonotonicTime)
   @forfeit(edit tx, match_id, late, :out_of_time)
 }
 
+// The duel has gone, and the rival of the knitter at `loser` has been told that they've won.
+spec fn has_forfeited(
+  before: Hall,
+  after: Hall,
+  match_id: MatchId,
+  loser: End,
+  ending: Ending,
+) -> Bool {
+  game = before.matches.get(match_id) else return false
+  winner = yarn.other(loser)
+  touches_only(before, after, match_id)
+    and not after.matches.has(match_id)
+    and after.players.get(game.player(winner)) is some(player)
+    and player.place == :lobby
+    and player.outbox.last() is some(:ended(end, how, outcome))
+    and end == winner
+    and how == ending
+    and outcome.winner == winner
+}
+
 fn Hall.forfeit(edit self, edit tx: Tx, match_id: MatchId, end: End, ending: Ending) {
+  claim has_forfeited(old self, self, match_id, end, ending)
+
   @matches.at_to_edit(match_id).duel.forfeit(end)
   @end_match(edit tx, match_id, ending)
 }
