@@ -187,6 +187,30 @@ test "half an hour of silence closes a connection, but never during a duel" with
   })
 }
 
+test "a player who never finishes a line still hears the duel, and is closed later" with scenarios {
+  with_server(() => {
+    start_duel()
+    expect send("bob", "x".repeat(each(10, 1000))) == ""
+    expect send("ann", "wind 1\n").starts_with("You wind off")
+    expect receive("bob").contains("Your turn")
+    wait(5m)
+    expect receive("bob").starts_with("\nYou are out of time.")
+    wait(30m)
+    expect receive("bob") == "You've been quiet for a long time. Goodbye.\n"
+  })
+}
+
+test "the end of a long line is never taken for a command" with scenarios {
+  with_server(() => {
+    start_duel()
+    expect send("bob", " ".repeat(each(257, 300, 5000))) == ""
+    expect send("ann", "wind 1\n").starts_with("You wind off")
+    expect receive("bob").contains("Your turn")
+    expect send("bob", "resign\n") == "That isn't a command. Type `help` for the list.\n"
+    expect send("bob", "{"wind 1".pad_start(256)}\n").starts_with("You wind off")
+  })
+}
+
 // One line that a player typed, and what each of the two then heard.
 data Exchange { player: Int, line: Text, heard: List<Text> }
 

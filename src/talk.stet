@@ -28,14 +28,14 @@ fn leave(id: PlayerId) {
 pub fn handle_connection(edit connection: listener.Connection) {
   guest = Guest { id: shared_state.change(Shared, (state, _) => state.enter()) }
   id = guest.id
-  var ink = Ink.plain
+  var ink = Ink.plain, is_in_long_line = false
   connection.send(screen.welcome)
   loop {
     for notice in shared_state.change(Shared, (state, _) => state.take_notices(id)) {
       connection.send(screen.notice_text(ink, notice))
     }
 
-    line = next_line(edit connection, id) else continue
+    line = next_line(edit connection, id, edit is_in_long_line) else continue
     if line.trim().is_empty() { continue }
 
     // People type these lines, so a slip doesn't close the connection.
@@ -57,20 +57,31 @@ pub fn handle_connection(edit connection: listener.Connection) {
 }
 
 // Returns none if a notice comes first, or if the line was too long to be a command.
-fn next_line(edit connection: listener.Connection, id: PlayerId) -> List<u8>? {
+fn next_line(
+  edit connection: listener.Connection,
+  id: PlayerId,
+  edit is_in_long_line: Bool,
+) -> List<u8>? {
   // In a duel only the turn's clock counts, or a long wait for a rival would cut a turn short.
   is_seated = shared_state.read(Shared, state => state.is_seated(id))
   connection.idle_timeout = if is_seated { forever } else { options.idle_timeout }
   connection.mark_idle()  // A shutdown doesn't wait for a connection that is between commands.
-  connection.read_line_or(
+  line = connection.read_line_or(
     max_line_size,
     hall.doorbell(id),
     () => shared_state.read(Shared, state => state.has_notices(id)),
   ) catch :too_long {
-    connection.skip_line()
-    connection.send(screen.not_a_command)
+    // Drop just what has arrived. `skip_line` would wait for the rest, and meanwhile the player
+    // would get no notices, and keep a duel's endless timeout after the duel.
+    connection.skip(connection.buffered().find_or_end('\n'))
+    is_in_long_line = true
     none
   }
+
+  if line is none or not is_in_long_line { return line }
+  is_in_long_line = false
+  connection.send(screen.not_a_command)
+  none
 }
 
 // The listener calls this whenever a connection ends, unless handle_connection returned normally.
