@@ -3,6 +3,7 @@
 import random
 import tasks
 import server/scenarios { checkpoint, close, send_sigterm, wait, write_bytes }
+import ./dice { Dice }
 import ./model { Model }
 
 fn with_server(scenario: fn()) {
@@ -222,23 +223,39 @@ fn random_move(edit rng: random.Rng) -> Text {
   }
 }
 
+// Player 0 is Ann, and player 1 is Bob.
+fn type_line(player: Int, line: Str) -> Exchange {
+  names = ["ann", "bob"]
+  var heard: List<Text> = ["", ""]
+  heard[player] = send(names[player], "{line}\n")
+  heard[1 - player] = receive(names[1 - player])
+  Exchange { player, line, heard }
+}
+
 // Both players type moves at random, in turn or not, until the ends meet.
-fn play_at_random(seed: Int, names: [Str]) -> List<Exchange> {
+fn play_at_random(seed: Int) -> List<Exchange> {
   var rng = random.new(seed), exchanges = List<Exchange>()
   loop {
-    player = rng.below(2)
-    line = random_move(edit rng)
-    var heard: List<Text> = ["", ""]
-    heard[player] = send(names[player], "{line}\n")
-    heard[1 - player] = receive(names[1 - player])
-    exchanges.push(Exchange { player, line, heard })
-    if heard[player].contains("The ends meet!") { return exchanges }
+    exchange = type_line(rng.below(2), random_move(edit rng))
+    exchanges.push(exchange)
+    if exchange.heard[0].contains("The ends meet!") { return exchanges }
   }
+}
+
+// Pairs Ann with Bob, and returns what each then hears.
+fn open_duel() -> List<Text> {
+  expect type_line(0, "play").heard == [waiting, ""]
+  type_line(1, "play").heard
 }
 
 // The letters between each pair of brackets.
 fn stripes_in(text: Str) -> List<Text> {
   text.words().filter_map(word => word.strip_prefix("[")?.strip_suffix("]")).map(each => copy each)
+}
+
+// Adds up the points that are marked on stripes and garments, such as `+4`.
+fn points_in(text: Str) -> Int {
+  text.words().filter_map(word => word.strip_prefix("+")?.to_int()).sum()
 }
 
 fn strand_in(text: Str) -> Text {
@@ -275,34 +292,80 @@ test "a player's patterns are no guide to their rival's, or to the next duel's" 
 // model.
 test "all that both players hear in a whole duel fits the strand that's laid out" with scenarios {
   with_server(() => {
-    names = ["ann", "bob"]
-    connect(names)
+    connect(["ann", "bob"])
     var points = 0
     for seed in 0..12 {
-      expect send("ann", "play\n") == waiting
-      second = send("bob", "play\n")
-      stripes = [stripes_in(receive("ann")), stripes_in(second)]
-      exchanges = play_at_random(seed, names)
-      endings = exchanges[exchanges.size - 1].heard
-      expect strand_in(endings[0]).size == 180 and strand_in(endings[0]) == strand_in(endings[1])
-
-      var model = Model(strand_in(endings[0]), stripes)
-      for exchange in exchanges { check_exchange(edit model, exchange, stripes) }
-      expect model.left() == 0
-
-      winner = if model.score(0) > model.score(1) { 0 } else { 1 }
-      for player, text in endings {
-        verdict = if player == winner { "You win" } else { "Your rival wins" }
-        expect text.contains(
-          "You {model.score(player)}, rival {model.score(1 - player)}. {verdict}"
-        )
-        expect text.contains(" {180 - model.waste()} in garments + {model.waste()} in waste + 0 in")
-        points += model.score(player)
-      }
+      opening = open_duel()
+      points += check_duel(opening, play_at_random(seed)).sum()
     }
 
     expect points > 0
   })
+}
+
+// Runs the real main, which takes its draws from these dice.
+fn with_dice(seed: Int, changed_draw: Int?, scenario: fn()) {
+  scenarios.run(
+    () => with Random = Dice { seed, changed_draw } { main() },
+    settings: ["--listen", "127.0.0.1:8090"],
+    () => {
+      connect(["ann", "bob"])
+      scenario()
+    },
+  )
+}
+
+// Finds out what these dice deal, by resigning at once.
+fn dealt_by(seed: Int, changed_draw: Int?) -> Model {
+  var stripes = List<List<Text>>(), strand = ""
+  with_dice(seed, changed_draw, () => {
+    stripes = open_duel().map(stripes_in)
+    strand = strand_in(type_line(0, "resign").heard[0])
+  })
+
+  Model(strand, stripes)
+}
+
+// Random moves score only a few points, so these players know the whole deal.
+test "the high scores of careful play are the model's too" with scenarios {
+  var scores = List<Int>()
+  for seed in 0..6 {
+    var model = dealt_by(seed, none)
+    with_dice(seed, none, () => {
+      opening = open_duel()
+      var exchanges = List<Exchange>()
+      while model.left() > 0 {
+        (player, line) = model.careful_move()
+        expect model.play(player, line)
+        exchanges.push(type_line(player, line))
+      }
+
+      scores += check_duel(opening, exchanges)
+    })
+  }
+
+  expect scores.any(score => score > 40)
+}
+
+// Replays a whole duel in the model, and returns the two scores.
+fn check_duel(opening: [Text], exchanges: [Exchange]) -> List<Int> {
+  stripes = opening.map(stripes_in)
+  endings = exchanges[exchanges.size - 1].heard
+  expect strand_in(endings[0]).size == 180 and strand_in(endings[0]) == strand_in(endings[1])
+
+  var model = Model(strand_in(endings[0]), stripes)
+  for exchange in exchanges { check_exchange(edit model, exchange, stripes) }
+  expect model.left() == 0
+
+  winner = if model.score(0) > model.score(1) { 0 } else { 1 }
+  for player, text in endings {
+    verdict = if player == winner { "You win" } else { "Your rival wins" }
+    expect text.contains("You {model.score(player)}, rival {model.score(1 - player)}. {verdict}")
+    expect text.contains(" {180 - model.waste()} in garments + {model.waste()} in waste + 0 in")
+    expect stripes_in(text) == stripes[player] + stripes[1 - player]
+  }
+
+  [model.score(0), model.score(1)]
 }
 
 fn check_exchange(edit model: Model, exchange: Exchange, stripes: [List<Text>]) {
@@ -322,6 +385,7 @@ fn check_exchange(edit model: Model, exchange: Exchange, stripes: [List<Text>]) 
   }
 
   expect stripes_in(exchange.heard[rival]) == stripes[rival]
+  expect points_in(exchange.heard[rival]) == model.score(rival)
   expect exchange.heard[rival].contains(
     "You {model.score(rival)}, rival {model.score(mover)}. {model.left()} stitch"
   )

@@ -90,3 +90,22 @@ pub fn Model.score(self, player: Int) -> Int {
 pub fn Model.waste(self) -> Int {
   @sides.sum(side => side.rows("waste").sum(piece => piece.size))
 }
+
+// Whose turn it is, and a move for them: the widest row that would match, or else one stitch of
+// waste. It looks further than a player can.
+pub fn Model.careful_move(self) -> (Int, Text) {
+  side = @sides[@turn]
+  var line = "wind 1", first_stripe = 0
+  for (name, width, stripes, _) in garments {
+    stripe = side.rows(name).size / 2
+    if stripe < stripes and width <= @left() {
+      row = side.yarn[side.used()..side.used() + width]
+      allowed = side.stripes[first_stripe + stripe]
+      if row.bytes.all(stitch => allowed.bytes.has(stitch)) { line = "knit {name}" }
+    }
+
+    first_stripe += stripes
+  }
+
+  (@turn, line)
+}
