@@ -390,3 +390,79 @@ fn check_exchange(edit model: Model, exchange: Exchange, stripes: [List<Text>]) 
     "You {model.score(rival)}, rival {model.score(mover)}. {model.left()} stitch"
   )
 }
+
+// What's typed in a duel that stops just short of its end: careful moves, so that stripes score,
+// among random ones, refused ones and every command that doesn't end it.
+fn script_for(take model: Model, seed: Int) -> List<(Int, Text)> {
+  others = ["look", "color on", "color off", "rules", "help", "play", "purl"]
+  var rng = random.new(seed), script = List<(Int, Text)>()
+  loop {
+    if rng.below(6) == 0 { script.push((rng.below(2), others[rng.below(others.size)])) }
+    (player, line) = if rng.below(2) == 0 {
+      model.careful_move()
+    } else {
+      (rng.below(2), random_move(edit rng))
+    }
+
+    _ = model.play(player, line)
+    if model.left() == 0 { return script }
+    script.push((player, line))
+  }
+}
+
+// What each player is meant to know at the start, and after each line of the script.
+fn knowledge_during(take model: Model, script: [(Int, Text)]) -> List<List<Text>> {
+  var known: List<List<Text>> = [[model.known_to(0), model.known_to(1)]]
+  for (player, line) in script {
+    if ["knit", "wind", "unravel"].any(verb => line.starts_with(verb)) {
+      _ = model.play(player, line)
+    }
+
+    known.push([model.known_to(0), model.known_to(1)])
+  }
+
+  known
+}
+
+// What each player hears at the start, and after each line of the script.
+fn heard_during(seed: Int, changed_draw: Int?, script: [(Int, Text)]) -> List<List<Text>> {
+  var heard = List<List<Text>>()
+  with_dice(seed, changed_draw, () => {
+    heard.push(open_duel())
+    for (player, line) in script { heard.push(type_line(player, line).heard) }
+  })
+
+  heard
+}
+
+// The same lines are typed in many deals, each one draw away from the first. A player has to hear
+// the very same bytes in both, right up to the moment when the rules let them see a difference.
+test "nothing that a player hears depends on hidden yarn or their rival's patterns" with scenarios {
+  set_time_limit(120s)
+  seed = each(1, 2)
+  first = dealt_by(seed, none)
+  script = script_for(first, seed)
+  known = knowledge_during(first, script)
+  heard = heard_during(seed, none, script)
+
+  // For each player, the deals whose difference stayed hidden to the end of the script.
+  var hidden_yarn = [0, 0], hidden_patterns = [0, 0]
+  for draw in 0..dice.max_draws {
+    other = dealt_by(seed, draw)
+    other_known = knowledge_during(other, script)
+    other_heard = heard_during(seed, draw, script)
+    for player in 0..2 {
+      var at = 0
+      while at < known.size and known[at][player] == other_known[at][player] {
+        expect heard[at][player] == other_heard[at][player]
+        at += 1
+      }
+
+      if at < known.size { continue }
+      hidden_yarn[player] += Int(other.strand() != first.strand())
+      hidden_patterns[player] += Int(other.stripes(1 - player) != first.stripes(1 - player))
+    }
+  }
+
+  expect hidden_yarn.all(count => count > 0) and hidden_patterns.all(count => count > 0)
+}

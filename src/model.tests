@@ -109,3 +109,14 @@ pub fn Model.careful_move(self) -> (Int, Text) {
 
   (@turn, line)
 }
+
+// All the colors and scores that a player is meant to know at this point.
+pub fn Model.known_to(self, player: Int) -> Text {
+  side = @sides[player]
+  seen = "{side.yarn[..side.used()]} {@ahead(player)}"
+  "{side.stripes} {seen} {@score(player)} {@score(1 - player)}"
+}
+
+pub fn Model.strand(self) -> Str { @sides[0].yarn }
+
+pub fn Model.stripes(self, player: Int) -> [Text] { @sides[player].stripes }
