@@ -217,7 +217,7 @@ data Exchange { player: Int, line: Text, heard: List<Text> }
 
 fn random_move(edit rng: random.Rng) -> Text {
   match rng.below(12) {
-    0 => "unravel {rng.below(5)}"
+    0 => "unravel {rng.below(if rng.below(2) == 0 { 5 } else { 15 })}"
     1..=6 => "wind {rng.below(8)}"
     else => "knit {["mitten", "hat", "scarf"][rng.below(3)]}"
   }
@@ -258,10 +258,13 @@ fn points_in(text: Str) -> Int {
   text.words().filter_map(word => word.strip_prefix("+")?.to_int()).sum()
 }
 
-fn strand_in(text: Str) -> Text {
+// Joins the lines that have nothing but these characters.
+fn lines_made_of(characters: Str, text: Str) -> Text {
   lines = text.lines().map(line => line.trim())
-  lines.filter(line => line.bytes.all(letter => "RYGBP".bytes.has(letter))).join("")
+  lines.filter(line => line.bytes.all(each => characters.bytes.has(each))).join("")
 }
+
+fn strand_in(text: Str) -> Text { lines_made_of("RYGBP", text) }
 
 // Any two draws may agree by chance, so this counts how often they do. A mitten's stripe allows one
 // of 5 colors, and the others allow one of 10 sets of colors.
@@ -336,7 +339,7 @@ test "the high scores of careful play are the model's too" with scenarios {
       var exchanges = List<Exchange>()
       while model.left() > 0 {
         (player, line) = model.careful_move()
-        expect model.play(player, line)
+        expect model.play(player, line) is none
         exchanges.push(type_line(player, line))
       }
 
@@ -358,10 +361,14 @@ fn check_duel(opening: [Text], exchanges: [Exchange]) -> List<Int> {
   expect model.left() == 0
 
   winner = if model.score(0) > model.score(1) { 0 } else { 1 }
+  how = if model.score(0) == model.score(1) { ", since a tie goes to the center" } else { "" }
   for player, text in endings {
     verdict = if player == winner { "You win" } else { "Your rival wins" }
-    expect text.contains("You {model.score(player)}, rival {model.score(1 - player)}. {verdict}")
+    expect text.contains(
+      "You {model.score(player)}, rival {model.score(1 - player)}. {verdict}{how}!"
+    )
     expect text.contains(" {180 - model.waste()} in garments + {model.waste()} in waste + 0 in")
+    expect lines_made_of("mhs.MHS-", text) == model.marks(player)
     expect stripes_in(text) == stripes[player] + stripes[1 - player]
   }
 
@@ -371,24 +378,39 @@ fn check_duel(opening: [Text], exchanges: [Exchange]) -> List<Int> {
 fn check_exchange(edit model: Model, exchange: Exchange, stripes: [List<Text>]) {
   mover = exchange.player
   rival = 1 - mover
-  if not model.play(mover, exchange.line) {
-    expect exchange.heard[mover].lines().size == 1 and exchange.heard[rival] == ""
+  reply = exchange.heard[mover]
+  news = exchange.heard[rival]
+  if model.play(mover, exchange.line) is some(refusal) {
+    expect reply == "{refusal}\n" and news == ""
     return
   }
 
-  if model.left() == 0 { return }
-  for player, text in exchange.heard {
-    expect text.contains(
-      "Your end: {model.ahead(player)}{if model.left() > 6 { "???" } else { "\n" }}"
-    )
-    expect stripes_in(text).all(allowed => stripes[player].has(allowed))
+  // Both are told which move it was. The mover is shown the stripes that it may have changed.
+  [verb, argument] = exchange.line.words().list() else panic("a move has two words")
+  for text in [reply, news] {
+    announcement = text.trim_start().cut('\n').0
+    expect announcement.contains(" {verb}") and announcement.contains(" {argument}")
   }
 
-  expect stripes_in(exchange.heard[rival]) == stripes[rival]
-  expect points_in(exchange.heard[rival]) == model.score(rival)
-  expect exchange.heard[rival].contains(
+  if model.left() == 0 { return }
+  (first, end) = match argument {
+    "mitten" => (0, 2)
+    "hat" => (2, 5)
+    "scarf" => (5, 7)
+    else => if verb == "unravel" { (0, 7) } else { (0, 0) }
+  }
+
+  expect stripes_in(reply) == stripes[mover][first..end]
+  expect stripes_in(news) == stripes[rival]
+  expect points_in(news) == model.score(rival)
+  expect news.contains(
     "You {model.score(rival)}, rival {model.score(mover)}. {model.left()} stitch"
   )
+  expect news.contains(" in the ball. {model.unravels_left(rival)} unravel")
+
+  unseen = if model.left() > 6 { "???" } else { "" }
+  expect reply.ends_with("Your end: {model.ahead(mover)}{unseen}\nIt's your rival's turn.\n")
+  expect news.contains("Your end: {model.ahead(rival)}{unseen}\nYour turn: ")
 }
 
 // What's typed in a duel that stops just short of its end: careful moves, so that stripes score,
@@ -465,4 +487,17 @@ test "nothing that a player hears depends on hidden yarn or their rival's patter
   }
 
   expect hidden_yarn.all(count => count > 0) and hidden_patterns.all(count => count > 0)
+}
+
+test "`look` repeats where a player stands" with scenarios {
+  with_server(() => {
+    connect(["ann", "bob", "cat"])
+    expect send("cat", "look\nresign\n")
+      == "You aren't in a duel. Type `play` to find one.\n".repeat(2)
+    expect send("cat", "play silk\nlook\n") == waiting.repeat(2)
+    _ = open_duel()
+    news = type_line(0, "knit hat").heard[1]
+    expect "\nYour rival knits a row of their hat.\n{send("bob", "look\n")}" == news
+    expect send("ann", "look\n").ends_with("\nIt's your rival's turn.\n")
+  })
 }

@@ -36,30 +36,56 @@ fn Side.rows(self, garment: Str) -> List<Text> {
 
 pub fn Model.left(self) -> Int { @sides[0].yarn.size - @sides[0].used() - @sides[1].used() }
 
-// Returns whether the move is allowed.
-pub fn Model.play(edit self, player: Int, line: Str) -> Bool {
+// Returns none if the move is allowed, or else what the player is told.
+pub fn Model.play(edit self, player: Int, line: Str) -> Text? {
   left = @left()
-  if player != @turn or left == 0 { return false }
+  too_long = "There isn't that much yarn in the ball."
+  if left == 0 { panic("the duel is over") }
+  if player != @turn { return "It's your rival's turn." }
   edit side = @sides[player]
   [verb, argument] = line.words().list() else panic("a move has two words")
   if verb == "knit" {
-    (_, width, stripes, _) = garments.first_where(each => each.0 == argument) else return false
-    if width > left or side.rows(argument).size == 2 * stripes { return false }
+    (_, width, stripes, _) =
+      garments.first_where(each => each.0 == argument) else panic("that isn't a garment")
+    if side.rows(argument).size == 2 * stripes { return "That garment is finished." }
+    if width > left { return too_long }
     side.pieces.push((argument, width))
   } else {
-    count = argument.to_int() else return false
+    count = argument.to_int() else panic("that isn't a number")
     if verb == "wind" {
-      if count < 1 or count > 6 or count > left { return false }
+      if count < 1 or count > 6 { return "You can wind off 1 to 6 stitches." }
+      if count > left { return too_long }
       side.pieces.push(("waste", count))
     } else {
-      if count < 1 or count > side.pieces.size or side.unravels == 3 { return false }
+      if side.unravels == 3 { return "You have no unravels left." }
+      if count < 1 or count > side.pieces.size {
+        return "You can unravel from one piece up to as many as you've pulled."
+      }
+
       side.pieces.truncate(side.pieces.size - count)
       side.unravels += 1
     }
   }
 
   @turn = 1 - player
-  true
+  none
+}
+
+pub fn Model.unravels_left(self, player: Int) -> Int { 3 - @sides[player].unravels }
+
+// What `viewer` is shown under each stitch, from the outside in, once the ends have met.
+pub fn Model.marks(self, viewer: Int) -> Text {
+  by_side = List.filled_by(2, player => {
+    marks = @sides[player].pieces
+      .map(((name, length)) => {
+        mark: Str = if name == "waste" { "." } else { name.first_bytes(1) }
+        mark.repeat(length)
+      })
+      .join("")
+    if player == viewer { marks } else { marks.upper_ascii().replace(".", "-") }
+  })
+
+  by_side[0] + by_side[1].bytes.reversed().utf8_lossy()
 }
 
 pub fn Model.ahead(self, player: Int) -> Text {
