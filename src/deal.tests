@@ -9,6 +9,17 @@ test "a strand is made of bands of 3 to 8 stitches, with every color in each run
   }
 }
 
+// Yarn that's out of sight is only a secret if it can't be guessed.
+test "the first band may have any color and length, and be followed by any other color" {
+  var starts = Set<(Color, Int, Color)>()
+  for _ in 0..3000 {
+    bands = dye_strand().chunks_by(color => color).map(band => (band[0], band.size))
+    starts.add((bands[0].0, bands[0].1, bands[1].0))
+  }
+
+  expect starts.size == 5 * 6 * 4
+}
+
 test "there's a pattern for each garment, and its stripes all differ" {
   for _ in 0..200 {
     patterns = draw_patterns()
