@@ -175,6 +175,44 @@ test "a turn may take five minutes, and only a move restarts the clock" with sce
   })
 }
 
+test "a rival who stops reading holds up nobody, and forfeits" with scenarios {
+  with_server(() => {
+    start_duel()
+    _ = write_bytes("bob", "rules\n".repeat(500), 0s)  // far more replies than a socket holds
+    wait(1s)
+    expect send("ann", "wind 1\n").starts_with("You wind off")
+    wait(2m)
+    heard = receive("ann")
+    expect heard.starts_with("\nYour rival has left.") and heard.contains("You win by forfeit!")
+  })
+}
+
+test "duels that end in different ways leave the one beside them alone" with scenarios {
+  with_server(() => {
+    for table in 0..4 {
+      for end in ["outside", "center"] { _ = send("{end}-{table}", "play {table}\n") }
+      expect receive("outside-{table}").contains(paired)
+    }
+
+    wait(1m)
+    _ = send("outside-3", "wind 1\n")
+    board = send("outside-3", "look\n")
+    _ = simulate(only: [], () => tasks.map_index(2, table => {
+      send("center-{table}", if table == 0 { "resign\n" } else { "quit\n" })
+    }))
+
+    wait(4m)
+
+    endings = ["Your rival resigns.", "Your rival has left.", "You are out of time."]
+    for table, ending in endings {
+      heard = receive("outside-{table}")
+      expect heard.starts_with("\n{ending}") and heard.count("by forfeit!") == 1
+    }
+
+    expect send("outside-3", "look\n") == board
+  })
+}
+
 test "half an hour of silence closes a connection, but never during a duel" with scenarios {
   with_server(() => {
     connect(["ann", "bob", "cat"])
