@@ -24,7 +24,8 @@
 - The player who was waiting gets the outside. A second `play` replaces the word they're waiting on.
 - Commands and words ignore the case of ASCII letters. Blank lines are ignored.
 - A line that isn't a command, or is over 256 bytes, gets a hint. It doesn't close the connection,
-  since a typing slip would then lose the duel.
+  since a typing slip would then lose the duel. A player who is partway through a line, however
+  long, still gets their notices.
 - A refused move doesn't use up the turn or restart its clock.
 - A finished garment takes no more rows. A row or a wind that's longer than the ball is refused, so
   the last stitches may have to be wound off.

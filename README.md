@@ -44,21 +44,57 @@ You forfeit if you resign, hang up or take more than five minutes over a turn.
 
 ## What's proved
 
+The proofs cover the rules of a duel, and the hall that seats players and queues their notices. They
+stop at a player's outbox, before a notice is put into words and sent. They're about calls that
+return, so they don't rule out a panic.
+
+**The yarn**
 - Garments, waste and ball always add up to the original length, with every stitch in its original
-  order. The strand that's laid out at the end is the one that was dealt.
+  order. The colors that are laid out at the end are the ones that were dealt.
 - Unraveling puts back the exact colors, so that you'll pull them again in the same order.
-- A row matches exactly when every stitch has an allowed color. A garment earns points for just the
-  stripes whose two rows are knitted and match, and its bonus just when all of them do. Picking out
-  a garment's rows, and adding up the three garments, are only tested.
-- Your board doesn't depend on the ball's colors beyond your next six stitches, or on your rival's
-  patterns and work, apart from their score. A duel gives out its outcome only once it's over.
-- Turns alternate, a refused move changes nothing, and no move touches the rival's work.
+
+**Moves**
+- A move is accepted exactly when the rules allow it, and does what was asked for: that garment's
+  row, that many stitches of waste, or that many pieces back on the ball, for one of your three
+  unravels. Which reason a refusal gives is only tested.
+- Turns alternate, and a refused move changes neither the duel nor its clock. No move touches your
+  rival's work, or another duel.
 - The knitter whose turn it is always has a move, and a duel can last only a bounded number of moves.
-- Nobody wins by forfeiting, or with fewer points than a rival who stayed.
+
+**Scores**
+- A row matches exactly when every stitch has an allowed color. A garment earns the points in the
+  table above for just the stripes whose two rows are knitted and match, and its bonus just when all
+  of them do. Your total, on either board and in the outcome, is the sum over your own patterns.
+- When the ends meet, the higher total wins, and a tie goes to the center.
+- If you resign or leave, or time is called on your turn, your rival is told that they've won. Time
+  can't be called before the deadline. Setting the deadline, and noticing a hang-up or an overdue
+  turn, are only tested.
+
+**Secrets**
+- Your board doesn't depend on the ball's colors beyond your next six stitches, or on your rival's
+  patterns and work, apart from their score. Whether your move is refused, and why, follows from
+  your board alone.
+- The hall's one function for telling you something gives you only your own board, in your own duel,
+  and an outcome only once that duel is over. After a move, both players are told just the move, their
+  own board and any outcome. After a refusal, your rival is told nothing.
+- Each knitter's patterns come from a separate draw. That the draws are random is only tested.
+- Nobody is in two duels, or is paired with themselves.
 
 ## What's only tested
 
-Everything around those rules: reading commands, which moves are allowed, the deal, pairing, the turn
-clock, hang-ups, ties, drawing the boards, and sending each to the right player. Whole duels are
-played on a simulated network and replayed in a plain model, and a script plays a hundred duels of
-about the greatest length at once on the built server.
+Everything around those rules: reading commands, the shape of the deal, who is paired with whom, the
+timers, putting notices into words, marking where each stitch went, and sending each outbox to its
+own connection.
+
+- Whole duels, both random and careful, are played on a simulated network and replayed in a plain
+  model.
+- For secrecy on the wire, the same lines are typed in pairs of deals that differ in one random
+  draw. Each player has to hear the very same bytes, until the rules let them see a difference. How
+  long a reply takes isn't compared.
+- A script plays a hundred duels of about the greatest length at once on the built server.
+
+## What's checked as it runs
+
+The hall checks that a player or a duel that it looks up exists, that a duel isn't over when it's
+forfeited, and that it is over when its outcome is told. If such a check fails, that one change is
+dropped, and the server carries on.
