@@ -96,5 +96,5 @@ own connection.
 ## What's checked as it runs
 
 The hall checks that a player or a duel that it looks up exists, that a duel isn't over when it's
-forfeited, and that it is over when its outcome is told. If such a check fails, that one change is
-dropped, and the server carries on.
+forfeited, and that it is over when its outcome is told. If such a check fails, it panics, and that
+change to the hall is dropped.
