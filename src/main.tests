@@ -22,6 +22,7 @@ fn connect(players: [Str]) {
 }
 
 const waiting = "Waiting for a rival...\n"
+const goodbye = "The server is shutting down. Goodbye.\n"
 const paired = "You have a rival, and you pull from the"
 
 test "players are paired by the word that they give" with scenarios {
@@ -89,7 +90,7 @@ test "a shutdown doesn't wait for a waiting player, and tells them" with scenari
     expect since.exit_codes() == [0]
     elapsed_ms = checkpoint().at - since.at
     expect elapsed_ms < 1000
-    expect receive("ann") == "The server is shutting down. Goodbye.\n"
+    expect receive("ann") == goodbye
   })
 }
 
@@ -155,6 +156,22 @@ test "when both resign at once, exactly one wins" with scenarios {
     results =
       all_heard.map(text => (text.count("You win by forfeit!"), text.count("Your rival wins")))
     expect results.sorted() == [(0, 1), (1, 0)]
+  })
+}
+
+test "a player who is sent away by a shutdown doesn't forfeit" with scenarios {
+  with_server(() => {
+    start_duel()
+    for player in ["ann", "bob"] { expect send(player, "wi") == "" }
+    _ = tasks.all(
+      () => send_sigterm(),
+      () => {
+        wait(300ms)
+        expect send("bob", "nd 1\n") == "It's your rival's turn.\n{goodbye}"
+      },
+    )
+
+    expect receive("ann") == goodbye
   })
 }
 
