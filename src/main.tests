@@ -2,7 +2,7 @@
 // race can be repeated.
 import random
 import tasks
-import server/scenarios { checkpoint, close, send_sigterm, wait, write_bytes }
+import server/scenarios { checkpoint, close, send_sigterm, wait, write_bytes, write_bytes_until }
 import ./dice { Dice }
 import ./model { Model }
 
@@ -172,6 +172,40 @@ test "a player who is sent away by a shutdown doesn't forfeit" with scenarios {
     )
 
     expect receive("ann") == goodbye
+  })
+}
+
+// What a player has sent when the shutdown begins, and what they send during it.
+const habits: List<(Text, Text)> = [
+  ("", ""),
+  ("", "wind 1\n"),
+  ("wi", ""),
+  ("wi", "nd 1\n"),
+  ("x".repeat(1000), "\n"),
+  ("rules\n".repeat(200), ""),  // more replies than a socket holds
+]
+
+test "a shutdown says goodbye and names no winner, whatever both players are doing" with scenarios {
+  set_time_limit(120s)
+  players = [("ann", each(habits), 300ms), ("bob", each(habits), each(100ms, 600ms))]
+  with_server(() => {
+    start_duel()
+    for (name, (before, _), _) in players { _ = write_bytes(name, before, 0s) }
+    wait(1s)
+    (_, heard) = tasks.all(
+      () => send_sigterm(),
+      () => {
+        tasks.map(players, ((name, (_, during), delay)) => {
+          wait(delay)
+          write_bytes_until(name, during, 5s, reply => reply.is_closed()).bytes().utf8_lossy()
+        })
+      },
+    )
+
+    for text in heard {
+      expect not text.contains("The whole strand")  // as every outcome does
+      expect text.ends_with(goodbye)
+    }
   })
 }
 
