@@ -22,6 +22,8 @@ pub const options: listener.Options = listener.Options {
 unique type Guest { id: PlayerId } cleanup leave(id)
 
 fn leave(id: PlayerId) {
+  // A shutdown sends players away one by one, which mustn't give the duel to whoever goes last.
+  if listener.is_draining() { return }
   shared_state.change(Shared, (state, tx) => state.leave(edit tx, id))
 }
 
