@@ -18,6 +18,10 @@ pub const options: listener.Options = listener.Options {
   limits: tasks.Limits { cpu: :per_slice(10s), memory: 1 << 20 },
 }
 
+// The listener lets in as many connections as it thinks will fit. If each could use more than that,
+// a crowd could exhaust the server's memory, and then anyone's duel might be cut off.
+expect options.limits.memory <= options.memory_per_connection
+
 // However the connection ends, even in a panic, its Guest is dropped and leaves the hall.
 unique type Guest { id: PlayerId } cleanup leave(id)
 
