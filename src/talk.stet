@@ -9,13 +9,14 @@ import ./hall { PlayerId, Shared }
 import ./screen
 
 const max_line_size = 256
+const connection_memory = 128 << 10  // A client that types far ahead was measured at under 96 KB.
 
 pub const options: listener.Options = listener.Options {
   idle_timeout: 30m,
   shutdown_timeout: 4s,
   files_per_connection: 0,
-  memory_per_connection: 64 << 10,  // Its buffers and half a duel were measured at under 40 KB.
-  limits: tasks.Limits { cpu: :per_slice(10s), memory: 1 << 20 },
+  memory_per_connection: connection_memory,
+  limits: tasks.Limits { cpu: :per_slice(10s), memory: connection_memory },
 }
 
 // The listener lets in as many connections as it thinks will fit. If each could use more than that,
@@ -41,6 +42,7 @@ pub fn handle_connection(edit connection: listener.Connection) {
       connection.send(screen.notice_text(ink, notice))
     }
 
+    connection.flush()  // Or replies to a client that types ahead would pile up in its memory.
     line = next_line(edit connection, id, edit is_in_long_line) else continue
     if line.trim().is_empty() { continue }
 

@@ -23,9 +23,14 @@ fn main() {
 
   if Exec.stream(server, :output)?.next() is none { panic("the server didn't start") }
 
+  // The players take their places before the flood, since it leaves none.
+  var seats = List<net.Conn>(), tables = List<List<Connection>>()
+  for _ in 0..2 * duel_count { seats.push(net.connect("127.0.0.1", port)) }
+  for pair in seats.chunks(2) { tables.push(start_duel(pair)) }
+
   _ = tasks.all(
-    () => tasks.map_index(duel_count, number => play_slowly(port, "table-{number}")),
-    () => flood(port, "rules\n"),
+    () => tasks.each(edit tables, (_, players) => play_slowly(edit players)),
+    () => flood(port),
   )
 
   if exec.stop(server, :term, 10s) is not :exited(0) { panic("the server didn't stop cleanly") }
@@ -36,16 +41,17 @@ fn wait_for(edit player: Connection, text: Str) {
   while not player.read_line(1024).contains(text) {}
 }
 
-// Fails if either player is cut off.
-fn play_slowly(port: net.Port, word: Str) {
-  first = net.connect("127.0.0.1", port)
-  second = net.connect("127.0.0.1", port)
-  var players = [listener.wrap_outgoing(first.id(), 60s), listener.wrap_outgoing(second.id(), 60s)]
-  players[0].send("play {word}\n")
+fn start_duel(pair: [net.Conn]) -> List<Connection> {
+  var players = pair.map(socket => listener.wrap_outgoing(socket.id(), 60s))
+  players[0].send("play\n")
   wait_for(edit players[0], "Waiting for a rival")
-  players[1].send("play {word}\n")
-  players[1].flush()
+  players[1].send("play\n")
+  wait_for(edit players[1], "You have a rival")
+  players
+}
 
+// Fails if either player is cut off.
+fn play_slowly(edit players: [Connection]) {
   for turn in 0..30 {
     edit player = players[turn % 2]
     wait_for(edit player, "Your turn")
@@ -57,9 +63,8 @@ fn play_slowly(port: net.Port, word: Str) {
   for edit player in players { wait_for(edit player, "The ends meet!") }
 }
 
-fn flood(port: net.Port, line: Str) {
-  _ = tasks.sleep(500ms)  // The players take their places first.
-  lines = line.repeat(200_000 / line.size)
+fn flood(port: net.Port) {
+  lines = "rules\n".repeat(30_000)
   _ = tasks.map_index(flooder_count, _ => {
     socket = net.connect("127.0.0.1", port)
     _ = Sockets.set_option(socket, :receive_buffer, :number(2048))

@@ -18,6 +18,7 @@ fn main() {
 
   _ = tasks.map_index(duel_count, number => play_longest_duel(port, "table-{number}"))
   send_huge_line(port)
+  _ = tasks.map_index(20, number => type_far_ahead(port, number))
 
   if exec.stop(server, :term, 10s) is not :exited(0) { panic("the server didn't stop cleanly") }
 }
@@ -67,4 +68,21 @@ fn send_huge_line(port: net.Port) {
   player.send("{"x".repeat(20 << 20)}\nquit\n")
   wait_for(edit player, "That isn't a command")
   wait_for(edit player, "Goodbye")
+}
+
+// A client may send any number of lines before it reads, and still gets every reply. Each `number`
+// gives another mix of short and long replies.
+fn type_far_ahead(port: net.Port, number: Size) {
+  rounds = 200
+  lines = ("purl\n".repeat(number * 10) + "help\nrules\n").repeat(rounds)
+  socket = net.connect("127.0.0.1", port)
+  _ = tasks.all(
+    () => Net.write(socket, "{lines}quit\n"),
+    () => {
+      _ = tasks.sleep(1s)
+      var player = listener.wrap_outgoing(socket.id(), 60s)
+      for _ in 0..rounds { wait_for(edit player, "moves second.") }
+      wait_for(edit player, "Goodbye")
+    },
+  )
 }
