@@ -65,9 +65,14 @@ pub type Hall {
     }
   }
 
-  // Whoever is listed under a word is still here, and waiting on that word.
+  // A player is listed under a word just when they're here and waiting on it. So nobody is paired
+  // after leaving, or waits where no rival can find them.
   claim every word: Text {
     if @waiting.get(word) is some(id) { @players.get(id)?.place == :waiting(word) }
+  }
+
+  claim every id: PlayerId {
+    if @players.get(id)?.place is some(:waiting(word)) { @waiting.get(word) == id }
   }
 
   // No id is given out twice.
@@ -107,6 +112,17 @@ pub fn Hall.leave(edit self, edit tx: Tx, id: PlayerId) {
 
 // Pairs the player with whoever is waiting on the same word, or else has them wait on it.
 pub fn Hall.play(edit self, edit tx: Tx, id: PlayerId, word: Str) {
+  // Whoever waited gets the outside, and nobody else is disturbed.
+  claim if not (old self).is_seated(id) {
+    if (old @waiting).get(word) is some(rival) and rival != id {
+      @players.get(id)?.place is some(:seated(match_id, :center))
+        and @players.get(rival)?.place == :seated(match_id, :outside)
+        and keeps_others(old self, self, id, rival)
+    } else {
+      @players.get(id)?.place == :waiting(word) and keeps_others(old self, self, id, id)
+    }
+  }
+
   if @is_seated(id) { return @tell(edit tx, id, :already_in_a_duel) }
   @stop_waiting(id)  // Otherwise a second `play` would pair them with themselves.
   if @waiting.get(word) is some(rival) {
@@ -158,17 +174,21 @@ spec fn was_told(before: Hall, after: Hall, id: PlayerId, notices: [Notice]) -> 
     and player.outbox == was.outbox + notices
 }
 
+// Nothing has changed for anyone but these two, who may be the same player.
+spec fn keeps_others(before: Hall, after: Hall, first: PlayerId, second: PlayerId) -> Bool {
+  every other: PlayerId {
+    other == first
+      or other == second
+      or identical(after.players.get(other), before.players.get(other))
+  }
+}
+
 // Nothing has changed for any other duel, or for anyone who isn't in this one.
 spec fn touches_only(before: Hall, after: Hall, match_id: MatchId) -> Bool {
   game = before.matches.get(match_id) else return false
   (every other: MatchId {
     other == match_id or identical(after.matches.get(other), before.matches.get(other))
-  })
-    and (every other: PlayerId {
-      other == game.outside
-        or other == game.center
-        or identical(after.players.get(other), before.players.get(other))
-    })
+  }) and keeps_others(before, after, game.outside, game.center)
 }
 
 pub fn Hall.move(edit self, edit tx: Tx, id: PlayerId, move: Move) {

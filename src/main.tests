@@ -49,6 +49,19 @@ test "nobody is paired with themselves, by a word they gave up, or after leaving
   })
 }
 
+test "a player keeps their place in line while others come, duel and go" with scenarios {
+  word = each("", "wool")
+  with_server(() => {
+    start_duel()
+    connect(["cat", "dan", "eve"])
+    expect send("cat", "play {word}\nresign\nwind 1\n").starts_with(waiting)
+    _ = send("eve", "play silk\nquit\n")
+    _ = send("ann", "resign\nquit\n")
+    expect send("dan", "play {word}\n").contains("{paired} center.")
+    expect receive("cat").contains("{paired} outside.")
+  })
+}
+
 // With `only: []` there are no faults, and just the order of the server's tasks changes.
 test "of five players who ask at once, exactly four are paired" with scenarios {
   with_server(() => {
