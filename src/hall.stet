@@ -92,6 +92,9 @@ fn Hall.visit_tables(edit self, edit visitor: Visitor) {
 pub fn new() -> SharedState<Hall> { shared_state.new(Hall {}, Hall.visit_tables) }
 
 pub fn Hall.enter(edit self) -> PlayerId {
+  claim not (old @players).has(result) and @players.get(result) == Player {}
+  claim keeps_duels(old self, self) and keeps_others(old self, self, result, result)
+
   @last_id += 1
   id = PlayerId(@last_id)
   @players.put(id, Player {})
@@ -102,6 +105,8 @@ pub fn Hall.leave(edit self, edit tx: Tx, id: PlayerId) {
   claim not @players.has(id)
   claim if (old @players).get(id)?.place is some(:seated(match_id, end)) {
     has_forfeited(old self, self, match_id, end, :left)
+  } else {
+    keeps_duels(old self, self) and keeps_others(old self, self, id, id)
   }
 
   if not @players.has(id) { return }  // A cleanup that was interrupted runs again.
@@ -112,6 +117,15 @@ pub fn Hall.leave(edit self, edit tx: Tx, id: PlayerId) {
 
 // Pairs the player with whoever is waiting on the same word, or else has them wait on it.
 pub fn Hall.play(edit self, edit tx: Tx, id: PlayerId, word: Str) {
+  claim if (old self).is_seated(id) { only_tells(old self, self, id, :already_in_a_duel) }
+
+  // The duels that are under way carry on as they were.
+  claim every match_id: MatchId {
+    if (old @matches).has(match_id) {
+      identical(@matches.get(match_id), (old @matches).get(match_id))
+    }
+  }
+
   // Whoever waited gets the outside, and nobody else is disturbed.
   claim if not (old self).is_seated(id) {
     if (old @waiting).get(word) is some(rival) and rival != id {
@@ -183,6 +197,25 @@ spec fn keeps_others(before: Hall, after: Hall, first: PlayerId, second: PlayerI
   }
 }
 
+// No duel has begun, ended or changed, and nor has its clock.
+spec fn keeps_duels(before: Hall, after: Hall) -> Bool {
+  every match_id: MatchId {
+    identical(after.matches.get(match_id), before.matches.get(match_id))
+  }
+}
+
+// Nothing has changed, apart from this player's outbox.
+spec fn touches_outbox_only(before: Hall, after: Hall, id: PlayerId) -> Bool {
+  keeps_duels(before, after)
+    and keeps_others(before, after, id, id)
+    and after.players.get(id)?.place == before.players.get(id)?.place
+}
+
+// The player has been told this, and nothing else has happened.
+spec fn only_tells(before: Hall, after: Hall, id: PlayerId, notice: Notice) -> Bool {
+  touches_outbox_only(before, after, id) and was_told(before, after, id, [notice])
+}
+
 // Nothing has changed for any other duel, or for anyone who isn't in this one.
 spec fn touches_only(before: Hall, after: Hall, match_id: MatchId) -> Bool {
   game = before.matches.get(match_id) else return false
@@ -192,6 +225,7 @@ spec fn touches_only(before: Hall, after: Hall, match_id: MatchId) -> Bool {
 }
 
 pub fn Hall.move(edit self, edit tx: Tx, id: PlayerId, move: Move) {
+  claim if not (old self).is_seated(id) { only_tells(old self, self, id, :not_in_a_duel) }
   claim if (old @players).get(id)?.place is some(:seated(match_id, _)) {
     touches_only(old self, self, match_id)
   }
@@ -235,6 +269,8 @@ pub fn Hall.move(edit self, edit tx: Tx, id: PlayerId, move: Move) {
 }
 
 pub fn Hall.look(edit self, edit tx: Tx, id: PlayerId) {
+  claim touches_outbox_only(old self, self, id)
+
   notice: Notice = match @players.at(id).place {
     :lobby => :not_in_a_duel
     :waiting(_) => :waiting
@@ -247,6 +283,8 @@ pub fn Hall.look(edit self, edit tx: Tx, id: PlayerId) {
 pub fn Hall.resign(edit self, edit tx: Tx, id: PlayerId) {
   claim if (old @players).get(id)?.place is some(:seated(match_id, end)) {
     has_forfeited(old self, self, match_id, end, :resigned)
+  } else {
+    only_tells(old self, self, id, :not_in_a_duel)
   }
 
   :seated(match_id, end) = @players.at(id).place else return @tell(edit tx, id, :not_in_a_duel)
@@ -361,6 +399,7 @@ spec fn seat_of(hall: Hall, id: PlayerId) -> Seat? {
 // Every notice goes through here, so each caller has to prove that the player may hear it.
 fn Hall.tell(edit self, edit tx: Tx, id: PlayerId, take notice: Notice) {
   proved require may_hear(self, id, notice)
+  claim only_tells(old self, self, id, old notice)
 
   @players.at_to_edit(id).outbox.push(notice)
   tx.wake_all(doorbell(id))
@@ -369,5 +408,9 @@ fn Hall.tell(edit self, edit tx: Tx, id: PlayerId, take notice: Notice) {
 pub fn Hall.has_notices(self, id: PlayerId) -> Bool { not @players.at(id).outbox.is_empty() }
 
 pub fn Hall.take_notices(edit self, id: PlayerId) -> List<Notice> {
+  // A player gets their own notices, all of them, in order and just once.
+  claim (old @players).get(id)?.outbox == result and not @has_notices(id)
+  claim touches_outbox_only(old self, self, id)
+
   replace(edit @players.at_to_edit(id).outbox, [])
 }
