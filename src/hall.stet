@@ -36,7 +36,11 @@ data Player { place: Place = :lobby, outbox: List<Notice> = [] }
 
 data Match { duel: Duel, outside: PlayerId, center: PlayerId, deadline: MonotonicTime }
 
-fn next_deadline() -> MonotonicTime { Clock.monotonic() + 1m * minutes_per_turn }
+fn next_deadline() -> MonotonicTime {
+  claim last Clock.monotonic() returned now and result == now + 5m
+
+  Clock.monotonic() + 1m * minutes_per_turn
+}
 
 fn Match.is_overdue(self, now: MonotonicTime) -> Bool { now >= @deadline }
 
@@ -170,6 +174,12 @@ fn Hall.start_match(edit self, edit tx: Tx, outside: PlayerId, center: PlayerId)
       and draws[1].result == second
   }
 
+  // That's the duel that they play, and its first turn has a full clock.
+  claim @players.get(outside)?.place is some(:seated(match_id, _))
+    and @matches.get(match_id) is some(game)
+    and (last Duel.new returned dealt and game.duel == dealt)
+    and (last next_deadline() returned deadline and game.deadline == deadline)
+
   @last_id += 1
   match_id = MatchId(@last_id)
   dealt = Duel.new(deal.dye_strand(), deal.draw_patterns(), deal.draw_patterns())
@@ -253,6 +263,13 @@ pub fn Hall.move(edit self, edit tx: Tx, id: PlayerId, move: Move) {
         }
       }
     }
+  }
+
+  // Every move that's played, of whatever kind, gives the rival a full clock.
+  claim if (old @players).get(id)?.place is some(:seated(match_id, end))
+      and (old @matches).get(match_id)?.duel.after(end, move) is some(:played(_))
+      and @matches.get(match_id) is some(game) {
+    last next_deadline() returned deadline and game.deadline == deadline
   }
 
   :seated(match_id, end) = @players.at(id).place else return @tell(edit tx, id, :not_in_a_duel)

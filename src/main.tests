@@ -239,6 +239,21 @@ test "a turn may take five minutes, and only a move restarts the clock" with sce
   })
 }
 
+test "every kind of move gives the rival five minutes, and nothing else buys time" with scenarios {
+  move = each("knit hat", "wind 1", "unravel")
+  with_server(() => {
+    start_duel()
+    for player in 0..2 { _ = type_line(player, "wind 1") }
+    wait(2m)
+    expect type_line(0, move).heard[1].contains("Your turn")
+    wait(295s)
+    _ = send("bob", "play\nplay wool\nlook\nunravel 9\ncolor on\nrules\nhelp\npurl\n\n")
+    expect send("ann", "wind 1\n") == "It's your rival's turn.\n"
+    wait(7s)
+    expect receive("ann").starts_with("\nYour rival is out of time.")
+  })
+}
+
 test "a rival who stops reading holds up nobody, and forfeits" with scenarios {
   with_server(() => {
     start_duel()
