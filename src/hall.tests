@@ -35,3 +35,58 @@ test "a duel ends once, even if the clock or a second cleanup comes after a hang
   hall.leave(edit tx, ann)
   expect hall.players.is_empty() and hall.matches.is_empty() and hall.waiting.is_empty()
 }
+
+type Chair = Int where 0 <= it <= 3
+
+type Step =
+  | play(has_word: Bool)
+  | move(Move)
+  | race(turns: u8)  // Everyone winds off all that they can, so that some duels reach their end.
+  | look
+  | resign
+  | reconnect
+  | stall
+
+// Takes a step for one player. As their connection does, they read their notices first.
+fn Hall.take_step(edit self, edit tx: Tx, edit ids: [PlayerId], chair: Chair, step: Step) {
+  id = ids[chair]
+  _ = @take_notices(id)
+  match step {
+    :play(has_word) => @play(edit tx, id, if has_word { "wool" } else { "" })
+    :move(move) => @move(edit tx, id, move)
+    :race(turns) => for _ in 0..turns % 20 {
+      for racer in 0..4 {
+        for length in [6, 1] { @take_step(edit tx, edit ids, racer, :move(:wind(length))) }
+      }
+    }
+    :look => @look(edit tx, id)
+    :resign => @resign(edit tx, id)
+    :reconnect => {
+      @leave(edit tx, id)
+      ids[chair] = @enter()
+    }
+    :stall => {
+      _ = tasks.sleep(3m)
+      for match_id in @matches.keys() { @call_time(edit tx, match_id, Clock.monotonic()) }
+    }
+  }
+}
+
+// The proofs are about calls that return, and say nothing of how much the hall holds.
+test "whatever four players do, the hall doesn't panic or pile anything up" (
+  steps: List<(Chair, Step)>,
+) {
+  var hall = Hall {}, tx = Tx.for_test()
+  var ids = List.filled_by(4, _ => hall.enter())
+  for id in ids[..2] { hall.play(edit tx, id, "") }
+  for (chair, step) in steps {
+    hall.take_step(edit tx, edit ids, chair, step)
+    expect not hall.matches.any((_, game) => game.duel.is_over())
+
+    // The most is waiting, the start, the rival's move and the ending.
+    expect not hall.players.any((_, player) => player.outbox.size > 4)
+  }
+
+  for id in ids { hall.leave(edit tx, id) }
+  expect hall.players.is_empty() and hall.matches.is_empty() and hall.waiting.is_empty()
+}
