@@ -77,3 +77,10 @@ test "in color, each stitch keeps its letter, and the color stops after it" {
   expect draw_row(:ansi, colors("RB"), colors("R"))
     == "\u{1b}[30;41mR\u{1b}[0m\u{1b}[30;44mb\u{1b}[0m"
 }
+
+// A terminal's backgrounds are 41 for red, 42 green, 43 yellow, 44 blue and 45 purple.
+test "in color, each stitch has the color that its letter names" {
+  for at, color in colors("RGYBP") {
+    expect letters(:ansi, [color]) == "\u{1b}[30;{41 + at}m{color.letter}\u{1b}[0m"
+  }
+}
