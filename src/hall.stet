@@ -141,6 +141,13 @@ pub fn Hall.play(edit self, edit tx: Tx, id: PlayerId, word: Str) {
     }
   }
 
+  // A new match has the duel that was just dealt, and its first turn has a full clock.
+  claim if not (old self).is_seated(id) and @players.get(id)?.place is some(:seated(match_id, _)) {
+    @matches.get(match_id) is some(game)
+      and (last Duel.new returned dealt and game.duel == dealt)
+      and (last next_deadline() returned deadline and game.deadline == deadline)
+  }
+
   if @is_seated(id) { return @tell(edit tx, id, :already_in_a_duel) }
   @stop_waiting(id)  // Otherwise a second `play` would pair them with themselves.
   if @waiting.get(word) is some(rival) {
@@ -173,12 +180,6 @@ fn Hall.start_match(edit self, edit tx: Tx, outside: PlayerId, center: PlayerId)
       and draws[0].result == first
       and draws[1].result == second
   }
-
-  // That's the duel that they play, and its first turn has a full clock.
-  claim @players.get(outside)?.place is some(:seated(match_id, _))
-    and @matches.get(match_id) is some(game)
-    and (last Duel.new returned dealt and game.duel == dealt)
-    and (last next_deadline() returned deadline and game.deadline == deadline)
 
   @last_id += 1
   match_id = MatchId(@last_id)
