@@ -12,6 +12,7 @@ you play with any line-by-line client.
 Each player connects, as with `nc 127.0.0.1 9000`, and types `play`. Friends can find each other by
 typing the same word, as in `play wool`. `help` lists the commands, `rules` explains the game, and
 `color on` shows the yarn in color. Duels are kept in memory, and end when the server stops.
+The server takes one connection for each 256 KB of its memory, which `STET_MEMORY` can limit.
 
 ## The game
 
@@ -50,8 +51,16 @@ return, so they don't rule out a panic.
 
 **The yarn**
 - Garments, waste and ball always add up to the original length, with every stitch in its original
-  order. The colors that are laid out at the end are the ones that were dealt.
+  order. The colors that are laid out at the end are the ones that were dealt, and the three counts
+  under them add up. How the total is split among those counts is only tested.
 - Unraveling puts back the exact colors, so that you'll pull them again in the same order.
+
+**Pairing**
+- `play` seats you with whoever is waiting on your word, who gets the outside. If nobody is, you wait
+  where the next player with that word will find you.
+- Nobody is in two duels, or is paired with themselves.
+- Nothing that a player does outside your duel changes it, or drops you from the waiting list
+  without a rival.
 
 **Moves**
 - A move is accepted exactly when the rules allow it, and does what was asked for: that garment's
@@ -66,9 +75,10 @@ return, so they don't rule out a panic.
   table above for just the stripes whose two rows are knitted and match, and its bonus just when all
   of them do. Your total, on either board and in the outcome, is the sum over your own patterns.
 - When the ends meet, the higher total wins, and a tie goes to the center.
-- If you resign or leave, or time is called on your turn, your rival is told that they've won. Time
-  can't be called before the deadline. Setting the deadline, and noticing a hang-up or an overdue
-  turn, are only tested.
+- If you resign or leave the hall, or time is called on your turn, your rival is told that they've
+  won. Noticing a hang-up, and not counting one during a shutdown, are only tested.
+- Each turn's deadline is five minutes after it begins, and no `look` or `play` moves it. The hall
+  won't call time unless it's told that the deadline has come. Watching the clock is only tested.
 
 **Secrets**
 - Your board doesn't depend on the ball's colors beyond your next six stitches, or on your rival's
@@ -78,20 +88,21 @@ return, so they don't rule out a panic.
   and an outcome only once that duel is over. After a move, both players are told just the move, their
   own board and any outcome. After a refusal, your rival is told nothing.
 - Each knitter's patterns come from a separate draw. That the draws are random is only tested.
-- Nobody is in two duels, or is paired with themselves.
 
 ## What's only tested
 
-Everything around those rules: reading commands, the shape of the deal, who is paired with whom, the
-timers, putting notices into words, marking where each stitch went, and sending each outbox to its
-own connection.
+Everything around those rules: reading commands, the shape of the deal, the timers, shutting down,
+putting notices into words, marking where each stitch went, and sending each outbox to its own
+connection.
 
 - Whole duels, both random and careful, are played on a simulated network and replayed in a plain
   model.
 - For secrecy on the wire, the same lines are typed in pairs of deals that differ in one random
   draw. Each player has to hear the very same bytes, until the rules let them see a difference. How
   long a reply takes isn't compared.
-- A script plays a hundred duels of about the greatest length at once on the built server.
+- Generated runs of requests from four players check that the hall doesn't panic or pile up notices.
+- A script plays a hundred duels of about the greatest length at once on the built server. Another
+  fills it with clients who never read, and checks that the duels beside them go on.
 
 ## What's checked as it runs
 
