@@ -380,8 +380,13 @@ fn Hall.end_match(edit self, edit tx: Tx, match_id: MatchId, ending: Ending) {
 
   game = copy @matches.at(match_id)
   outcome = game.duel.outcome() else panic("a match ends only when its duel is over")
+  spec told = outcome
   @tell(edit tx, game.outside, :ended(:outside, ending, outcome))
   @tell(edit tx, game.center, :ended(:center, ending, outcome))
+  prove game.outside != game.center
+  prove keeps_duels(old self, self) and keeps_others(old self, self, game.outside, game.center)
+  prove was_told(old self, self, game.outside, [:ended(:outside, ending, told)])
+  prove was_told(old self, self, game.center, [:ended(:center, ending, told)])
   @players.at_to_edit(game.outside).place = :lobby
   @players.at_to_edit(game.center).place = :lobby
   @matches.remove(match_id)
