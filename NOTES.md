@@ -1,20 +1,7 @@
 # Notes
 
 ## Open questions about the spec
-- **What can be unraveled?** The spec doesn't say whether a player may pick any garment. The yarn is
-  never cut, so here work comes back newest first, and waste that lies in the way comes back with
-  it. That's the only way in which the strand itself keeps its original order. It also lets a player
-  scout, by winding ahead and taking it all back. The alternative is that waste is gone for good,
-  and so is the chance to unravel anything behind it.
-- **May a player unravel forever?** Then the ends would never have to meet. Here each player may
-  unravel three times in a duel. The alternative is no limit, with a cap on turns to end the duel.
-- **Is a rival's score private?** Here it's shown, since knowing who leads decides when to hurry.
-  So are the kind and the length of each move, but never its colors. Near the end, though, both
-  players see the same stitches, so a score that rises then gives away a color in that stripe. The
-  alternative is to hide the score until the duel is over.
-- **Should a silent player hold a place on a full server?** Here anyone who has typed a line keeps
-  theirs for 30 minutes, or for good if they type now and then, so a crowd can keep newcomers out.
-  The alternative is to close idle players in the lobby to make room.
+None.
 
 ## Rules that must always hold
 1. No yarn appears or vanishes. Garments, waste and ball add up to the original length, and the
@@ -27,9 +14,31 @@
 5. We take turns. Nobody moves twice or touches my work, and a refused move costs me nothing.
 6. Every duel ends. My rival can't keep me there by unraveling, stalling or hanging up.
 7. No other client can cut off my duel, whatever they send or leave unread.
+8. The computer never peeks. In two duels where it has been shown the same things, it makes the same
+   move, whatever the unseen yarn and my patterns are. It may use only what a person in its seat
+   would have been shown in this duel, and what `rules` says.
+9. The computer always makes exactly one legal move on its turn, so I'm never left waiting, and
+   every solo duel ends.
+10. Every rule of a duel between people holds in my solo duel. It changes nobody else's duel or wait,
+    and nobody else can change it.
 
 ## Other rules
+- Work unravels newest first, and waste comes back along with rows, so a player may scout ahead.
+- Each player has three unravels in a duel.
+- A rival's score shows, and so do the kind and the length of each move, but never its colors.
+- An idle player keeps their place on a full server, and newcomers are turned away.
 - The player who was waiting gets the outside. A second `play` replaces the word they're waiting on.
+- `solo` takes a level and then an end, and either may be left out. In any duel it's refused as `play`
+  is. A player who was waiting stops waiting. `play solo` just waits on that word.
+- The computer moves within a tenth of a second, and before the player's next line is acted on. A
+  refused move or a `look` gives it no turn, and it never resigns.
+- The computer takes no connection's place, `play` never pairs anyone with it, and nothing of it is
+  kept once its duel is over.
+- Hard has to win at least 800 of 1,000 drawn duels against easy, half from each end. At times it
+  gambles on its scarf, and unravels a spoiled row.
+- When a solo duel ends, however it does, a line after the verdict says if someone is waiting on a
+  plain `play`. Those who wait on a word are never mentioned.
+- The welcome, `help` and the waiting line mention `solo`.
 - Commands and words ignore the case of ASCII letters. Blank lines are ignored.
 - A line that isn't a command, or is over 256 bytes, gets a hint. It doesn't close the connection,
   since a typing slip would then lose the duel. A player who is partway through a line, however
@@ -43,7 +52,8 @@
   the last stitches may have to be wound off.
 - The duel ends as soon as the ball is empty, so the last move can't be unraveled.
 - The yarn comes in bands of 3 to 8 stitches, though the one at the center may be cut shorter.
-  Counting from the outside, each run of five bands has every color once.
+  Counting from the outside, each run of five bands has every color once, and no two bands in a row
+  are the same color. `rules` says so, since the computer relies on it.
 - The two players' patterns are drawn separately. No garment has two stripes that are the same.
 - The strand is laid out after a forfeit too, and both players then return to the lobby.
 - Outside a duel, a connection that's silent for 30 minutes is closed, even if it's waiting for a rival.
