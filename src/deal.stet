@@ -4,8 +4,8 @@ import ./pattern { Pattern }
 import ./yarn { Color, Garment }
 
 pub const strand_length = 180
-const shortest_band = 3
-const longest_band = 8
+pub const shortest_band = 3
+pub const longest_band = 8
 
 // Each run of five bands has every color once, so no pattern is starved of a color, and a knitter
 // who remembers the last few bands can guess at the next.

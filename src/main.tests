@@ -94,6 +94,15 @@ test "the rules give each garment's shape, and fit a terminal" with scenarios {
   })
 }
 
+test "the rules say how the yarn is dyed" with scenarios {
+  with_server(() => {
+    connect(["ann"])
+    text = send("ann", "rules\n").replace("\n", " ")
+    expect text.contains("bands of 3 to 8 stitches")
+    expect text.contains("from the outside, each run of five bands has every color once")
+  })
+}
+
 test "a shutdown doesn't wait for a waiting player, and tells them" with scenarios {
   with_server(() => {
     connect(["ann"])

@@ -34,6 +34,10 @@ pub fn rules() -> Text {
     next {duel.sight} stitches at your own end, a letter for each:
       {Color.all.map(color => "{color.letter} {color.name}").join("   ")}
 
+    The yarn is dyed in bands of {deal.shortest_band} to {deal.longest_band} stitches, though the one at the center
+    may be cut shorter. Counting from the outside, each run of five bands has
+    every color once. No two bands in a row are the same color.
+
     On your turn, knit a row, wind off up to {duel.max_wind} stitches as waste, or unravel.
     Unraveling puts your newest pieces, rows or waste, back on the ball just as
     they were. You may do it {duel.unravels_per_duel} times, and take back any number each time.
