@@ -2,6 +2,7 @@
 // change runs on a draft, so if it panics, the hall stays as it was and the others carry on.
 import shared_state { SharedState, Table, Tx, Visitor }
 import tasks
+import ./computer { Computer }
 import ./deal
 import ./duel { Duel, Move, Outcome, Refusal, View }
 import ./yarn { End }
@@ -34,7 +35,17 @@ type Place = lobby | waiting(word: Text) | seated(MatchId, End)
 // add one move and the ending before this player has to act.
 data Player { place: Place = :lobby, outbox: List<Notice> = [] }
 
-data Match { duel: Duel, outside: PlayerId, center: PlayerId, deadline: MonotonicTime }
+// A computer lives in its match, so it has no id or outbox, and it goes when the match does.
+type Knitter = person(PlayerId) | computer(Computer)
+
+fn Knitter.player(self) -> PlayerId? {
+  match self {
+    :person(id) => id
+    :computer(_) => none
+  }
+}
+
+data Match { duel: Duel, outside: Knitter, center: Knitter, deadline: MonotonicTime }
 
 fn next_deadline() -> MonotonicTime {
   claim last Clock.monotonic() returned now and result == now + 5m
@@ -44,8 +55,9 @@ fn next_deadline() -> MonotonicTime {
 
 fn Match.is_overdue(self, now: MonotonicTime) -> Bool { now >= @deadline }
 
-fn Match.player(self, end: End) -> PlayerId {
-  if end == :outside { @outside } else { @center }
+// Returns none for the computer's end.
+fn Match.player(self, end: End) -> PlayerId? {
+  if end == :outside { @outside.player() } else { @center.player() }
 }
 
 pub type Hall {
@@ -64,8 +76,16 @@ pub type Hall {
 
   claim every match_id: MatchId {
     if @matches.get(match_id) is some(game) {
-      @players.get(game.outside)?.place == :seated(match_id, :outside)
-        and @players.get(game.center)?.place == :seated(match_id, :center)
+      every end: End {
+        if game.player(end) is some(id) { @players.get(id)?.place == :seated(match_id, end) }
+      }
+    }
+  }
+
+  // No duel is kept without a player in it.
+  claim every match_id: MatchId {
+    if @matches.get(match_id) is some(game) {
+      game.player(:outside) is not none or game.player(:center) is not none
     }
   }
 
@@ -152,7 +172,7 @@ pub fn Hall.play(edit self, edit tx: Tx, id: PlayerId, word: Str) {
   @stop_waiting(id)  // Otherwise a second `play` would pair them with themselves.
   if @waiting.get(word) is some(rival) {
     @stop_waiting(rival)
-    @start_match(edit tx, rival, id)
+    @start_match(edit tx, :person(rival), :person(id))
   } else {
     @waiting.put(word, id)
     @players.at_to_edit(id).place = :waiting(word)
@@ -166,9 +186,10 @@ fn Hall.stop_waiting(edit self, id: PlayerId) {
   @players.at_to_edit(id).place = :lobby
 }
 
-fn Hall.start_match(edit self, edit tx: Tx, outside: PlayerId, center: PlayerId) {
-  proved require outside != center
-  proved require @players.get(outside)?.place == :lobby and @players.get(center)?.place == :lobby
+fn Hall.start_match(edit self, edit tx: Tx, outside: Knitter, center: Knitter) {
+  proved require outside.player() != center.player()
+  proved require if outside.player() is some(id) { @players.get(id)?.place == :lobby }
+  proved require if center.player() is some(id) { @players.get(id)?.place == :lobby }
 
   // Each duel has a strand of its own, and each knitter has a draw of their own. If one draw served
   // both, they'd know each other's secret.
@@ -185,25 +206,26 @@ fn Hall.start_match(edit self, edit tx: Tx, outside: PlayerId, center: PlayerId)
   match_id = MatchId(@last_id)
   dealt = Duel.new(deal.dye_strand(), deal.draw_patterns(), deal.draw_patterns())
   game = Match { duel: dealt, outside, center, deadline: next_deadline() }
-  @players.at_to_edit(outside).place = :seated(match_id, :outside)
-  @players.at_to_edit(center).place = :seated(match_id, :center)
+  if outside.player() is some(id) { @players.at_to_edit(id).place = :seated(match_id, :outside) }
+  if center.player() is some(id) { @players.at_to_edit(id).place = :seated(match_id, :center) }
   @matches.put(match_id, game)
-  @tell(edit tx, outside, :started(:outside, game.duel.view(:outside)))
-  @tell(edit tx, center, :started(:center, game.duel.view(:center)))
+  @tell_person(edit tx, outside.player(), :started(:outside, game.duel.view(:outside)))
+  @tell_person(edit tx, center.player(), :started(:center, game.duel.view(:center)))
 }
 
-// The player's outbox has gained just these notices.
-spec fn was_told(before: Hall, after: Hall, id: PlayerId, notices: [Notice]) -> Bool {
+// The player's outbox has gained just these notices. The computer, which has no id, has no outbox.
+spec fn was_told(before: Hall, after: Hall, who: PlayerId?, notices: [Notice]) -> Bool {
+  id = who else return true
   before.players.get(id) is some(was)
     and after.players.get(id) is some(player)
     and player.outbox == was.outbox + notices
 }
 
-// Nothing has changed for anyone but these two, who may be the same player.
-spec fn keeps_others(before: Hall, after: Hall, first: PlayerId, second: PlayerId) -> Bool {
+// Nothing has changed for anyone but these two, who may be the same player, or the computer.
+spec fn keeps_others(before: Hall, after: Hall, first: PlayerId?, second: PlayerId?) -> Bool {
   every other: PlayerId {
-    other == first
-      or other == second
+    first == other
+      or second == other
       or identical(after.players.get(other), before.players.get(other))
   }
 }
@@ -232,7 +254,7 @@ spec fn touches_only(before: Hall, after: Hall, match_id: MatchId) -> Bool {
   game = before.matches.get(match_id) else return false
   (every other: MatchId {
     other == match_id or identical(after.matches.get(other), before.matches.get(other))
-  }) and keeps_others(before, after, game.outside, game.center)
+  }) and keeps_others(before, after, game.player(:outside), game.player(:center))
 }
 
 pub fn Hall.move(edit self, edit tx: Tx, id: PlayerId, move: Move) {
@@ -282,7 +304,7 @@ pub fn Hall.move(edit self, edit tx: Tx, id: PlayerId, move: Move) {
   game = copy @matches.at(match_id)
   rival_end = yarn.other(end)
   @tell(edit tx, id, :you_moved(move, game.duel.view(end)))
-  @tell(edit tx, game.player(rival_end), :rival_moved(move, game.duel.view(rival_end)))
+  @tell_person(edit tx, game.player(rival_end), :rival_moved(move, game.duel.view(rival_end)))
   if game.duel.is_over() { @end_match(edit tx, match_id, :ends_met) }
 }
 
@@ -355,12 +377,16 @@ spec fn has_forfeited(
   winner = yarn.other(loser)
   touches_only(before, after, match_id)
     and not after.matches.has(match_id)
-    and after.players.get(game.player(winner)) is some(player)
-    and player.place == :lobby
-    and player.outbox.last() is some(:ended(end, how, outcome))
-    and end == winner
-    and how == ending
-    and outcome.winner == winner
+    and if game.player(winner) is some(id) {
+      after.players.get(id) is some(player)
+        and player.place == :lobby
+        and player.outbox.last() is some(:ended(end, how, outcome))
+        and end == winner
+        and how == ending
+        and outcome.winner == winner
+    } else {
+      true
+    }
 }
 
 fn Hall.forfeit(edit self, edit tx: Tx, match_id: MatchId, end: End, ending: Ending) {
@@ -375,20 +401,22 @@ fn Hall.end_match(edit self, edit tx: Tx, match_id: MatchId, ending: Ending) {
   claim touches_only(old self, self, match_id) and not @matches.has(match_id)
   claim (old @matches).get(match_id) is some(game)
     and game.duel.outcome() is some(outcome)
-    and was_told(old self, self, game.outside, [:ended(:outside, ending, outcome)])
-    and was_told(old self, self, game.center, [:ended(:center, ending, outcome)])
+    and was_told(old self, self, game.player(:outside), [:ended(:outside, ending, outcome)])
+    and was_told(old self, self, game.player(:center), [:ended(:center, ending, outcome)])
 
   game = copy @matches.at(match_id)
   outcome = game.duel.outcome() else panic("a match ends only when its duel is over")
+  outside = game.player(:outside)
+  center = game.player(:center)
   spec told = outcome
-  @tell(edit tx, game.outside, :ended(:outside, ending, outcome))
-  @tell(edit tx, game.center, :ended(:center, ending, outcome))
-  prove game.outside != game.center
-  prove keeps_duels(old self, self) and keeps_others(old self, self, game.outside, game.center)
-  prove was_told(old self, self, game.outside, [:ended(:outside, ending, told)])
-  prove was_told(old self, self, game.center, [:ended(:center, ending, told)])
-  @players.at_to_edit(game.outside).place = :lobby
-  @players.at_to_edit(game.center).place = :lobby
+  @tell_person(edit tx, outside, :ended(:outside, ending, outcome))
+  @tell_person(edit tx, center, :ended(:center, ending, outcome))
+  prove outside != center
+  prove keeps_duels(old self, self) and keeps_others(old self, self, outside, center)
+  prove was_told(old self, self, outside, [:ended(:outside, ending, told)])
+  prove was_told(old self, self, center, [:ended(:center, ending, told)])
+  if outside is some(id) { @players.at_to_edit(id).place = :lobby }
+  if center is some(id) { @players.at_to_edit(id).place = :lobby }
   @matches.remove(match_id)
 }
 
@@ -426,6 +454,18 @@ fn Hall.tell(edit self, edit tx: Tx, id: PlayerId, take notice: Notice) {
 
   @players.at_to_edit(id).outbox.push(notice)
   tx.wake_all(doorbell(id))
+}
+
+// `who` is none for the computer, which is shown its board only when it's asked for a move.
+fn Hall.tell_person(edit self, edit tx: Tx, who: PlayerId?, take notice: Notice) {
+  proved require if who is some(id) { may_hear(self, id, notice) }
+  claim if who is some(id) {
+    only_tells(old self, self, id, old notice)
+  } else {
+    identical(self, old self)
+  }
+
+  if who is some(id) { @tell(edit tx, id, notice) }
 }
 
 pub fn Hall.has_notices(self, id: PlayerId) -> Bool { not @players.at(id).outbox.is_empty() }
