@@ -1,9 +1,11 @@
 // What a player can type.
+import ./computer { Level }
 import ./duel { Move }
-import ./yarn { Garment }
+import ./yarn { End, Garment }
 
 pub type Command =
   | play(word: Text)  // The word is empty if any rival will do.
+  | solo(Level, End)  // The end is the player's.
   | move(Move)
   | look
   | resign
@@ -18,6 +20,10 @@ pub fn parse(line: [u8]) -> Command? {
   match text.words().list() {
     ["play"] => :play("")
     ["play", word] => :play(word)
+    ["solo"] => :solo(:easy, :outside)
+    ["solo", word] if End.from_name(word) is some(end) => :solo(:easy, end)
+    ["solo", level] => :solo(try Level.from_name(level), :outside)
+    ["solo", level, end] => :solo(try Level.from_name(level), try End.from_name(end))
     ["knit", garment] => :move(:knit(try Garment.from_name(garment)))
     ["wind", stitches] => :move(:wind(try stitches.to_int()))
     ["unravel"] => :move(:unravel(1))
@@ -36,6 +42,12 @@ pub fn parse(line: [u8]) -> Command? {
 expect parse("  PLAY  Wool ") == :play("wool")
 expect parse("play") == :play("")
 expect parse("play with me") is none
+expect parse("play solo") == :play("solo")
+expect parse("solo") == :solo(:easy, :outside)
+expect parse("solo center") == :solo(:easy, :center)
+expect parse("solo easy") == :solo(:easy, :outside)
+expect parse("solo easy easy") is none
+expect parse("solo easy center now") is none
 expect parse([0xff]) is none
 expect parse("Knit Hat") == :move(:knit(:hat))
 expect parse("knit sock") is none

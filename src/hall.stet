@@ -2,7 +2,7 @@
 // change runs on a draft, so if it panics, the hall stays as it was and the others carry on.
 import shared_state { SharedState, Table, Tx, Visitor }
 import tasks
-import ./computer { Computer }
+import ./computer { Computer, Level }
 import ./deal
 import ./duel { Duel, Move, Outcome, Refusal, View }
 import ./yarn { End }
@@ -20,7 +20,7 @@ pub type Ending = ends_met | resigned | left | out_of_time
 // Something that one player is told. Their own connection puts it into words.
 pub type Notice =
   | waiting
-  | started(End, View)
+  | started(End, Level?, View)  // The level is none if the rival is a person.
   | you_moved(Move, View)
   | rival_moved(Move, View)
   | looked(View)
@@ -45,6 +45,13 @@ fn Knitter.player(self) -> PlayerId? {
   }
 }
 
+fn Knitter.level(self) -> Level? {
+  match self {
+    :person(_) => none
+    :computer(rival) => rival.level
+  }
+}
+
 data Match { duel: Duel, outside: Knitter, center: Knitter, deadline: MonotonicTime }
 
 fn next_deadline() -> MonotonicTime {
@@ -55,10 +62,12 @@ fn next_deadline() -> MonotonicTime {
 
 fn Match.is_overdue(self, now: MonotonicTime) -> Bool { now >= @deadline }
 
-// Returns none for the computer's end.
-fn Match.player(self, end: End) -> PlayerId? {
-  if end == :outside { @outside.player() } else { @center.player() }
+fn Match.knitter(self, end: End) -> read Knitter {
+  if end == :outside { @outside } else { @center }
 }
+
+// Returns none for the computer's end.
+fn Match.player(self, end: End) -> PlayerId? { @knitter(end).player() }
 
 pub type Hall {
   last_id: Int = 0,
@@ -172,12 +181,24 @@ pub fn Hall.play(edit self, edit tx: Tx, id: PlayerId, word: Str) {
   @stop_waiting(id)  // Otherwise a second `play` would pair them with themselves.
   if @waiting.get(word) is some(rival) {
     @stop_waiting(rival)
-    @start_match(edit tx, :person(rival), :person(id))
+    _ = @start_match(edit tx, :person(rival), :person(id))
   } else {
     @waiting.put(word, id)
     @players.at_to_edit(id).place = :waiting(word)
     @tell(edit tx, id, :waiting)
   }
+}
+
+// Starts a duel against the computer, with the player at `end`.
+pub fn Hall.solo(edit self, edit tx: Tx, id: PlayerId, level: Level, end: End) {
+  if @is_seated(id) { return @tell(edit tx, id, :already_in_a_duel) }
+  @stop_waiting(id)
+  match_id = match end {
+    :outside => @start_match(edit tx, :person(id), :computer(Computer(level)))
+    :center => @start_match(edit tx, :computer(Computer(level)), :person(id))
+  }
+
+  @let_computer_move(edit tx, match_id)
 }
 
 fn Hall.stop_waiting(edit self, id: PlayerId) {
@@ -186,7 +207,7 @@ fn Hall.stop_waiting(edit self, id: PlayerId) {
   @players.at_to_edit(id).place = :lobby
 }
 
-fn Hall.start_match(edit self, edit tx: Tx, outside: Knitter, center: Knitter) {
+fn Hall.start_match(edit self, edit tx: Tx, outside: Knitter, center: Knitter) -> MatchId {
   proved require outside.player() != center.player()
   proved require if outside.player() is some(id) { @players.get(id)?.place == :lobby }
   proved require if center.player() is some(id) { @players.get(id)?.place == :lobby }
@@ -209,8 +230,17 @@ fn Hall.start_match(edit self, edit tx: Tx, outside: Knitter, center: Knitter) {
   if outside.player() is some(id) { @players.at_to_edit(id).place = :seated(match_id, :outside) }
   if center.player() is some(id) { @players.at_to_edit(id).place = :seated(match_id, :center) }
   @matches.put(match_id, game)
-  @tell_person(edit tx, outside.player(), :started(:outside, game.duel.view(:outside)))
-  @tell_person(edit tx, center.player(), :started(:center, game.duel.view(:center)))
+  @tell_person(
+    edit tx,
+    outside.player(),
+    :started(:outside, center.level(), game.duel.view(:outside)),
+  )
+  @tell_person(
+    edit tx,
+    center.player(),
+    :started(:center, outside.level(), game.duel.view(:center)),
+  )
+  match_id
 }
 
 // The player's outbox has gained just these notices. The computer, which has no id, has no outbox.
@@ -296,16 +326,34 @@ pub fn Hall.move(edit self, edit tx: Tx, id: PlayerId, move: Move) {
   }
 
   :seated(match_id, end) = @players.at(id).place else return @tell(edit tx, id, :not_in_a_duel)
-  @matches.at_to_edit(match_id).duel.play(end, move) catch reason {
+  @take_turn(edit tx, match_id, end, move) catch reason {
     return @tell(edit tx, id, :refused(reason))
   }
 
+  @let_computer_move(edit tx, match_id)
+}
+
+// People and the computer both move through here.
+fn Hall.take_turn(edit self, edit tx: Tx, match_id: MatchId, end: End, move: Move) {
+  @matches.at_to_edit(match_id).duel.play(end, move)
   @matches.at_to_edit(match_id).deadline = next_deadline()
   game = copy @matches.at(match_id)
   rival_end = yarn.other(end)
-  @tell(edit tx, id, :you_moved(move, game.duel.view(end)))
+  @tell_person(edit tx, game.player(end), :you_moved(move, game.duel.view(end)))
   @tell_person(edit tx, game.player(rival_end), :rival_moved(move, game.duel.view(rival_end)))
   if game.duel.is_over() { @end_match(edit tx, match_id, :ends_met) }
+}
+
+// Does nothing unless it's the computer's turn. That turn is taken in the same change as the one
+// that began it, so the player's next line, and the clock, never find the computer still to move.
+fn Hall.let_computer_move(edit self, edit tx: Tx, match_id: MatchId) {
+  game = @matches.get(match_id) else return  // The player's move may have ended the duel.
+  end = game.duel.whose_turn()
+  :computer(rival) = game.knitter(end) else return
+  move = rival.choose(game.duel.view(end))
+  @take_turn(edit tx, match_id, end, move) catch _ {
+    panic("the computer chooses only moves that are allowed")
+  }
 }
 
 pub fn Hall.look(edit self, edit tx: Tx, id: PlayerId) {
@@ -430,7 +478,7 @@ pub fn doorbell(id: PlayerId) -> tasks.Notify { notice_added.derive(Int(id)) }
 spec fn may_hear(hall: Hall, id: PlayerId, notice: Notice) -> Bool {
   seat = seat_of(hall, id)
   match notice {
-    :started(told_end, view) =>
+    :started(told_end, _, view) =>
       seat is some(Seat { duel: game, end }) and told_end == end and view == game.view(end)
     :you_moved(_, view) | :rival_moved(_, view) | :looked(view) =>
       seat is some(Seat { duel: game, end }) and view == game.view(end)

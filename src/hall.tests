@@ -36,10 +36,22 @@ test "a duel ends once, even if the clock or a second cleanup comes after a hang
   expect hall.players.is_empty() and hall.matches.is_empty() and hall.waiting.is_empty()
 }
 
+test "nothing is kept of a solo duel once its player has hung up" {
+  var hall = Hall {}, tx = Tx.for_test()
+  ann = hall.enter()
+  hall.solo(edit tx, ann, each(Level.all), each(End.all))
+  hall.move(edit tx, ann, :wind(2))
+  expect hall.players.keys() == [ann] and hall.matches.size() == 1
+
+  hall.leave(edit tx, ann)
+  expect hall.players.is_empty() and hall.matches.is_empty() and hall.waiting.is_empty()
+}
+
 type Chair = Int where 0 <= it <= 3
 
 type Step =
   | play(has_word: Bool)
+  | solo(Level, End)
   | move(Move)
   | race(turns: u8)  // Everyone winds off all that they can, so that some duels reach their end.
   | look
@@ -53,6 +65,7 @@ fn Hall.take_step(edit self, edit tx: Tx, edit ids: [PlayerId], chair: Chair, st
   _ = @take_notices(id)
   match step {
     :play(has_word) => @play(edit tx, id, if has_word { "wool" } else { "" })
+    :solo(level, end) => @solo(edit tx, id, level, end)
     :move(move) => @move(edit tx, id, move)
     :race(turns) => for _ in 0..turns % 20 {
       for racer in 0..4 {
@@ -82,6 +95,7 @@ test "whatever four players do, the hall doesn't panic or pile anything up" (
   for (chair, step) in steps {
     hall.take_step(edit tx, edit ids, chair, step)
     expect not hall.matches.any((_, game) => game.duel.is_over())
+    expect not hall.matches.any((_, game) => game.player(game.duel.whose_turn()) is none)
 
     // The most is waiting, the start, the rival's move and the ending.
     expect not hall.players.any((_, player) => player.outbox.size > 4)

@@ -627,3 +627,104 @@ test "`look` repeats where a player stands" with scenarios {
     expect send("ann", "look\n").ends_with("\nIt's your rival's turn.\n")
   })
 }
+
+const not_in_a_duel = "You aren't in a duel. Type `play` to find one.\n"
+const your_turn = "Your turn: knit mitten|hat|scarf, wind 1-6, or unravel [N].\n"
+
+fn solo_opening(level: Str, end: Str) -> Text {
+  "\nYou have a rival, the {level} computer, and you pull from the {end}. "
+    + "A turn may take 5 minutes.\n"
+}
+
+// The lines that announce a rival's moves.
+fn rival_moves_in(text: Str) -> List<Text> {
+  text.lines().filter_map(line => {
+    is_move = ["knits", "winds", "unravels"].any(verb => line.starts_with("Your rival {verb}"))
+    if is_move { copy line } else { none }
+  })
+}
+
+test "the computer answers a move by itself, but not a refusal or a look" with scenarios {
+  with_server(() => {
+    connect(["ann"])
+    opening = send("ann", "solo\n")
+    expect opening.starts_with("{solo_opening("easy", "outside")}You 0, rival 0. 180 stitches")
+    expect opening.ends_with(your_turn)
+    expect send("ann", "wind 7\n") == "You can wind off 1 to 6 stitches.\n"
+    expect solo_opening("easy", "outside") + send("ann", "look\n") == opening
+
+    heard = send("ann", "wind 2\n")
+    expect heard.starts_with("You wind off 2 stitches.\n") and heard.ends_with(your_turn)
+    left = match rival_moves_in(heard) {
+      ["Your rival knits a row of their mitten."] => 175
+      ["Your rival knits a row of their hat."] => 174
+      ["Your rival winds off 6 stitches."] => 172
+      else => panic("easy makes one of those moves")
+    }
+
+    expect heard.contains("You 0, rival 0. {left} stitches in the ball.")
+  })
+}
+
+test "the computer moves first from the outside, and its duel has to be finished" with scenarios {
+  (line, level) = each(("solo center", "easy"), ("SOLO Easy Center", "easy"))
+  with_server(() => {
+    connect(["ann"])
+    heard = send("ann", "{line}\n")
+    expect heard.starts_with(solo_opening(level, "center"))
+    expect rival_moves_in(heard).size == 1 and heard.ends_with(your_turn)
+    expect send("ann", "solo\nplay\n") == "Finish this duel first, or `resign`.\n".repeat(2)
+  })
+}
+
+test "other forms of `solo` get the hint, and it's refused in a duel between people"
+    with scenarios {
+  with_server(() => {
+    start_duel()
+    connect(["cat"])
+    expect send("cat", "solo center hard\nsolo medium\n")
+      == "That isn't a command. Type `help` for the list.\n".repeat(2)
+    expect send("cat", "play solo\n") == waiting
+    expect type_line(0, "solo").heard == ["Finish this duel first, or `resign`.\n", ""]
+  })
+}
+
+test "a player who types ahead of the computer is never out of turn" with scenarios {
+  with_server(() => {
+    connect(["ann"])
+    heard = send("ann", "solo\n{"wind 1\n".repeat(200)}")
+    turns = heard.count("You wind off 1 stitch.")
+    expect strand_in(heard).size == 180
+    expect lines_made_of("mhs.MHS-", heard).count(".") == turns
+    tally = heard.lines().first_where(line => line.contains("in garments")) else panic("no tally")
+    expect tally.words().filter_map(word => word.to_int())[..3].sum() == 180
+    expect heard.contains("The ends meet!") and heard.contains("\n\nYou 0, rival ")
+
+    // A refusal would have used up one of the lines.
+    expect heard.ends_with("for another duel.\n{not_in_a_duel.repeat(200 - turns)}")
+  })
+}
+
+test "a solo turn may take five minutes, and then the player forfeits" with scenarios {
+  line = each("solo", "solo center", "solo\nwind 1")
+  with_server(() => {
+    connect(["ann"])
+    expect send("ann", "{line}\n").ends_with(your_turn)
+    wait(295s)
+    expect send("ann", "look\nwind 7\nsolo\n").ends_with("Finish this duel first, or `resign`.\n")
+    wait(7s)
+    heard = receive("ann")
+    expect heard.starts_with("\nYou are out of time.")
+    expect heard.ends_with("Your rival wins by forfeit! Type `play` for another duel.\n")
+    expect send("ann", "look\n") == not_in_a_duel
+  })
+}
+
+test "a shutdown in a solo duel says goodbye and names no winner" with scenarios {
+  with_server(() => {
+    connect(["ann"])
+    expect send("ann", "solo\nwind 1\n").ends_with(your_turn)
+    send_sigterm()
+    expect receive("ann") == goodbye
+  })
+}

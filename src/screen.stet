@@ -64,9 +64,10 @@ pub const not_a_command = "That isn't a command. Type `help` for the list.\n"
 pub fn notice_text(ink: Ink, notice: Notice) -> Text {
   match notice {
     :waiting => "Waiting for a rival...\n"
-    :started(end, view) => {
+    :started(end, level, view) => {
+      rival = if level is some(known) { "a rival, the {known.name} computer" } else { "a rival" }
       clock = "A turn may take {hall.minutes_per_turn} minutes."
-      "\nYou have a rival, and you pull from the {end.name}. {clock}\n{turn_text(ink, view)}"
+      "\nYou have {rival}, and you pull from the {end.name}. {clock}\n{turn_text(ink, view)}"
     }
     :you_moved(move, view) => "{own_move_text(move)}\n{result_text(ink, move, view)}"
     :rival_moved(move, view) => "\n{rival_move_text(move)}\n{turn_text(ink, view)}"

@@ -49,6 +49,8 @@ pub fn handle_connection(edit connection: listener.Connection) {
     // People type these lines, so a slip doesn't close the connection.
     match command.parse(line) {
       some(:play(word)) => shared_state.change(Shared, (state, tx) => state.play(edit tx, id, word))
+      some(:solo(level, end)) =>
+        shared_state.change(Shared, (state, tx) => state.solo(edit tx, id, level, end))
       some(:move(move)) => shared_state.change(Shared, (state, tx) => state.move(edit tx, id, move))
       some(:look) => shared_state.change(Shared, (state, tx) => state.look(edit tx, id))
       some(:resign) => shared_state.change(Shared, (state, tx) => state.resign(edit tx, id))
