@@ -25,6 +25,7 @@ pub type Notice =
   | rival_moved(Move, View)
   | looked(View)
   | ended(End, Ending, Outcome)
+  | someone_is_waiting
   | refused(Refusal)
   | not_in_a_duel
   | already_in_a_duel
@@ -32,7 +33,7 @@ pub type Notice =
 type Place = lobby | waiting(word: Text) | seated(MatchId, End)
 
 // An outbox needs no limit. Its connection empties it before each command, and a rival can only
-// add one move and the ending before this player has to act.
+// add one move, the ending and a line after it before this player has to act.
 data Player { place: Place = :lobby, outbox: List<Notice> = [] }
 
 // A computer lives in its match, so it has no id or outbox, and it goes when the match does.
@@ -68,6 +69,14 @@ fn Match.knitter(self, end: End) -> read Knitter {
 
 // Returns none for the computer's end.
 fn Match.player(self, end: End) -> PlayerId? { @knitter(end).player() }
+
+// Returns none for a duel between people.
+fn Match.solo_player(self) -> PlayerId? {
+  match (@outside, @center) {
+    (:person(id), :computer(_)) | (:computer(_), :person(id)) => id
+    else => none
+  }
+}
 
 pub type Hall {
   last_id: Int = 0,
@@ -444,13 +453,21 @@ fn Hall.forfeit(edit self, edit tx: Tx, match_id: MatchId, end: End, ending: End
   @end_match(edit tx, match_id, ending)
 }
 
+// What the player at `end` hears as a duel ends. Only a solo player is told of someone who is
+// waiting, and never of someone who gave a word.
+spec fn last_notices(hall: Hall, game: Match, end: End, ending: Ending) -> [Notice] {
+  outcome = game.duel.outcome() else return []
+  verdict: Notice = :ended(end, ending, outcome)
+  is_solo = game.player(yarn.other(end)) is none
+  if is_solo and hall.waiting.has("") { [verdict, :someone_is_waiting] } else { [verdict] }
+}
+
 // Tells both players the outcome, and returns them to the lobby.
 fn Hall.end_match(edit self, edit tx: Tx, match_id: MatchId, ending: Ending) {
   claim touches_only(old self, self, match_id) and not @matches.has(match_id)
-  claim (old @matches).get(match_id) is some(game)
-    and game.duel.outcome() is some(outcome)
-    and was_told(old self, self, game.player(:outside), [:ended(:outside, ending, outcome)])
-    and was_told(old self, self, game.player(:center), [:ended(:center, ending, outcome)])
+  claim (old @matches).get(match_id) is some(game) and game.duel.is_over() and every end: End {
+    was_told(old self, self, game.player(end), last_notices(old self, game, end, ending))
+  }
 
   game = copy @matches.at(match_id)
   outcome = game.duel.outcome() else panic("a match ends only when its duel is over")
@@ -466,6 +483,9 @@ fn Hall.end_match(edit self, edit tx: Tx, match_id: MatchId, ending: Ending) {
   if outside is some(id) { @players.at_to_edit(id).place = :lobby }
   if center is some(id) { @players.at_to_edit(id).place = :lobby }
   @matches.remove(match_id)
+  if @waiting.has("") {
+    @tell_person(edit tx, game.solo_player(), :someone_is_waiting)
+  }
 }
 
 pub fn Hall.is_seated(self, id: PlayerId) -> Bool { @players.at(id).place is :seated(_, _) }
@@ -484,7 +504,7 @@ spec fn may_hear(hall: Hall, id: PlayerId, notice: Notice) -> Bool {
       seat is some(Seat { duel: game, end }) and view == game.view(end)
     :ended(told_end, _, outcome) =>
       seat is some(Seat { duel: game, end }) and told_end == end and game.outcome() == outcome
-    :waiting | :refused(_) | :not_in_a_duel | :already_in_a_duel => true
+    :waiting | :someone_is_waiting | :refused(_) | :not_in_a_duel | :already_in_a_duel => true
   }
 }
 

@@ -97,7 +97,8 @@ test "whatever four players do, the hall doesn't panic or pile anything up" (
     expect not hall.matches.any((_, game) => game.duel.is_over())
     expect not hall.matches.any((_, game) => game.player(game.duel.whose_turn()) is none)
 
-    // The most is waiting, the start, the rival's move and the ending.
+    // The most is waiting, the start, the rival's move and the ending. Against the computer, it's
+    // the start or the player's own move, the computer's, the ending and that someone is waiting.
     expect not hall.players.any((_, player) => player.outbox.size > 4)
   }
 

@@ -21,7 +21,7 @@ fn connect(players: [Str]) {
   }
 }
 
-const waiting = "Waiting for a rival...\n"
+const waiting = "Waiting for a rival... Type `solo` to play the computer instead.\n"
 const goodbye = "The server is shutting down. Goodbye.\n"
 const paired = "You have a rival, and you pull from the"
 
@@ -726,5 +726,58 @@ test "a shutdown in a solo duel says goodbye and names no winner" with scenarios
     expect send("ann", "solo\nwind 1\n").ends_with(your_turn)
     send_sigterm()
     expect receive("ann") == goodbye
+  })
+}
+
+const verdict_end = "! Type `play` for another duel.\n"
+const someone_is_waiting = "Someone is waiting for a rival. Type `play` to meet them.\n"
+
+test "the welcome and the help mention `solo`" with scenarios {
+  with_server(() => {
+    expect receive("ann").contains("`solo`")
+    expect send("ann", "help\n").contains("\nsolo [easy|hard] [outside|center]\n")
+  })
+}
+
+test "a player who gives up waiting for `solo` can meet the next to wait afterward" with scenarios {
+  with_server(() => {
+    connect(["ann", "bob"])
+    expect send("ann", "play\nsolo\n").starts_with(waiting + solo_opening("easy", "outside"))
+    expect send("bob", "play\n") == waiting
+    expect receive("ann") == ""
+    heard = send("ann", "resign\n")
+    expect strand_in(heard).size == 180
+    expect heard.ends_with("Your rival wins by forfeit{verdict_end}{someone_is_waiting}")
+    expect receive("bob") == ""
+    expect send("ann", "play\n").contains("{paired} center.")
+    expect receive("bob").contains("{paired} outside.")
+  })
+}
+
+test "however a solo duel ends, only a plain `play` is mentioned after it" with scenarios {
+  word = each("", "wool")
+  lines = each("resign\n", "wind 6\nwind 1\n".repeat(30), "")
+  end = each("outside", "center")
+  with_server(() => {
+    connect(["ann", "bob"])
+    expect send("bob", "play {word}\n") == waiting
+    var heard = send("ann", "solo {end}\n{lines}")
+    wait(6m)
+    heard = (heard + receive("ann")).replace(not_in_a_duel, "")
+    expect heard.ends_with(if word == "" { verdict_end + someone_is_waiting } else { verdict_end })
+    expect send("bob", "look\n") == waiting
+  })
+}
+
+test "someone who waits isn't mentioned once they've gone, or after a duel of two" with scenarios {
+  with_server(() => {
+    start_duel()
+    connect(["cat", "dan"])
+    expect send("cat", "play\n") == waiting
+    expect type_line(0, "resign").heard.all(text => text.ends_with(verdict_end))
+    expect send("dan", "solo\n").ends_with(your_turn)
+    close("cat")
+    wait(1s)
+    expect send("dan", "resign\n").ends_with(verdict_end)
   })
 }

@@ -9,12 +9,15 @@ import ./yarn { Color, End, Garment }
 pub const welcome = """
   ONE BALL, TWO KNITTERS
   Type `play` to meet a rival, `rules` to learn the game, or `help` for commands.
+  To play the computer, type `solo`.
   In a terminal, `color on` shows the yarn in color.
 
   """
 
 pub const help = """
   play [WORD]    duel the next player who types the same
+  solo [easy|hard] [outside|center]
+                 duel the computer, pulling from the end that you name
   knit GARMENT   knit the next row of your mitten, hat or scarf
   wind N         wind off N stitches as waste
   unravel [N]    put your newest piece, or N of them, back on the ball
@@ -63,7 +66,7 @@ pub const not_a_command = "That isn't a command. Type `help` for the list.\n"
 
 pub fn notice_text(ink: Ink, notice: Notice) -> Text {
   match notice {
-    :waiting => "Waiting for a rival...\n"
+    :waiting => "Waiting for a rival... Type `solo` to play the computer instead.\n"
     :started(end, level, view) => {
       rival = if level is some(known) { "a rival, the {known.name} computer" } else { "a rival" }
       clock = "A turn may take {hall.minutes_per_turn} minutes."
@@ -73,6 +76,7 @@ pub fn notice_text(ink: Ink, notice: Notice) -> Text {
     :rival_moved(move, view) => "\n{rival_move_text(move)}\n{turn_text(ink, view)}"
     :looked(view) => turn_text(ink, view)
     :ended(end, ending, outcome) => outcome_text(ink, end, ending, outcome)
+    :someone_is_waiting => "Someone is waiting for a rival. Type `play` to meet them.\n"
     :refused(reason) => "{refusal_text(reason)}\n"
     :not_in_a_duel => "You aren't in a duel. Type `play` to find one.\n"
     :already_in_a_duel => "Finish this duel first, or `resign`.\n"
