@@ -46,6 +46,8 @@ expect parse("play solo") == :play("solo")
 expect parse("solo") == :solo(:easy, :outside)
 expect parse("solo center") == :solo(:easy, :center)
 expect parse("solo easy") == :solo(:easy, :outside)
+expect parse("solo hard") == :solo(:hard, :outside)
+expect parse("solo easy center") == :solo(:easy, :center)
 expect parse("solo easy easy") is none
 expect parse("solo easy center now") is none
 expect parse([0xff]) is none

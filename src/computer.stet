@@ -1,17 +1,26 @@
 // The rival in a solo duel. It's given only the boards that a person in its seat would be shown.
 import ./duel { Move, View }
 import ./pattern { row_matches }
-import ./yarn { Garment, rows_of, rows_per_stripe }
+import ./planner
+import ./yarn { Color, End, Garment, rows_of, rows_per_stripe }
 
-pub type Level = easy
+pub type Level = easy | hard
 
-pub type Computer { pub readonly level: Level }
+pub type Computer {
+  pub readonly level: Level,
+  end: End,
+  seen: List<Color> = [],  // all that has been in sight at its end, even if it was unraveled since
+}
 
-pub fn Computer.new(level: Level) -> Computer { Computer { level } }
+pub fn Computer.new(level: Level, end: End) -> Computer { Computer { level, end } }
 
-pub fn Computer.choose(self, view: View) -> Move {
+// Looks at its board, on its own turn, and chooses a move.
+pub fn Computer.choose(edit self, view: View) -> Move {
+  pulled = view.pieces.flat_map(piece => piece.colors)
+  if pulled.size + view.ahead.size > @seen.size { @seen = pulled + view.ahead }
   match @level {
     :easy => easy_move(view)
+    :hard => planner.best_move(view, @seen, pulled.size, @end)
   }
 }
 

@@ -1,5 +1,7 @@
+import ./deal
 import ./duel { Duel }
 import ./helpers { colors, pattern_of }
+import ./yarn { Piece }
 
 // The outside knitter's turn, once they've knitted these rows in green.
 fn duel_after(rows: [Garment], ball: Str) -> Duel {
@@ -19,7 +21,8 @@ fn duel_after(rows: [Garment], ball: Str) -> Duel {
 }
 
 fn easy_after(rows: [Garment], ball: Str) -> Move {
-  Computer(:easy).choose(duel_after(rows, ball).view(:outside))
+  var easy = Computer(:easy, :outside)
+  easy.choose(duel_after(rows, ball).view(:outside))
 }
 
 test "easy knits its mitten if it can, or else its hat, or else winds off all that it sees" {
@@ -45,4 +48,56 @@ test "easy winds off the last stitches if they're too few for a row, and the end
   var game = duel_after([], "GG")
   game.play(:outside, :wind(2))
   expect game.is_over()
+}
+
+// Plays out a new deal, with hard at `end` and easy at the other. Returns whether hard won, and
+// each of its boards with the move that it made there. Fails if any move is refused.
+fn hard_against_easy(end: End) -> (Bool, List<(View, Move)>) {
+  var game = Duel.new(deal.dye_strand(), deal.draw_patterns(), deal.draw_patterns())
+  var hard = Computer(:hard, end), easy = Computer(:easy, yarn.other(end))
+  var turns = List<(View, Move)>()
+  while not game.is_over() {
+    turn = game.whose_turn()
+    view = game.view(turn)
+    edit mover = if turn == end { hard } else { easy }
+    move = mover.choose(view)
+    game.play(turn, move)
+    if turn == end { turns.push((view, move)) }
+  }
+
+  (game.outcome()?.winner == end, turns)
+}
+
+test "hard wins at least 800 of 1,000 drawn duels against easy" {
+  set_time_limit(120s)
+  var wins = 0
+  for _ in 0..500 {
+    for end in End.all { wins += Int(hard_against_easy(end).0) }
+  }
+
+  expect wins >= 800
+}
+
+// The newest piece is a scarf's row with a stitch that its stripe doesn't allow.
+fn has_just_lost_a_gamble(view: View) -> Bool {
+  some(Piece { purpose: :row(:scarf), colors: row }) = view.pieces.last() else return false
+  stripe = (rows_of(view.pieces, :scarf).size - 1) / 2
+  not row_matches(row, view.patterns[2].stripes[stripe])
+}
+
+test "hard gambles on its scarf, unravels a spoiled row, and doesn't knit that row again" {
+  end = each(End.all)
+  var gambles = 0, mended = 0
+  for _ in 0..50 {
+    turns = hard_against_easy(end).1
+    for at, (view, move) in turns {
+      gambles += Int(move == :knit(:scarf))
+      if move == :unravel(1) and has_just_lost_a_gamble(view) {
+        mended += 1
+        expect turns.get(at + 1)?.1 != :knit(:scarf)
+      }
+    }
+  }
+
+  expect gambles >= 50 and mended >= 5
 }

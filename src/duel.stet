@@ -195,6 +195,16 @@ pub data View {
   rival_score: Int,
 }
 
+// Whether the rules allow this move, when it's this knitter's turn.
+pub fn View.allows(self, move: Move) -> Bool {
+  match move {
+    :knit(garment) =>
+      garment.width <= @ball_size and rows_of(@pieces, garment).size < garment.row_count()
+    :wind(stitches) => 1 <= stitches <= min(max_wind, @ball_size)
+    :unravel(count) => @unravels_left > 0 and 1 <= count <= @pieces.size
+  }
+}
+
 pub fn Duel.view(self, end: End) -> View {
   claim result.ahead == ball_from(@strand, end)[..min(6, @strand.ball.size)]
   claim result.is_my_turn == (end == @turn) and result.ball_size == @strand.ball.size

@@ -49,7 +49,7 @@ fn run_after(bands: [Color], first_run_size: Size) -> Run? {
 }
 
 // Returns `count` stitches that might follow the ones that were seen.
-pub fn Guesser.guess(self, edit rng: Rng, count: u16) -> List<Color> {
+pub fn Guesser.guess(self, edit rng: Rng, count: Size) -> List<Color> {
   var colors = List<Color>()
   colors.reserve(count)
   if @length < longest_band {

@@ -1,7 +1,7 @@
 import ./helpers { colors }
 
 // Every way in which 300 guesses go on from these stitches.
-fn guesses_after(seen: Str, end: End, count: u16) -> List<Text> {
+fn guesses_after(seen: Str, end: End, count: Size) -> List<Text> {
   guesser = Guesser(colors(seen), end)
   var rng = random.new(1), guesses = Set<Text>()
   for _ in 0..300 {

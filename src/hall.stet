@@ -78,6 +78,14 @@ fn Match.solo_player(self) -> PlayerId? {
   }
 }
 
+// The one place where a computer is shown anything.
+fn Match.ask_computer(edit self, end: End) -> Move {
+  view = @duel.view(end)
+  edit knitter = if end == :outside { @outside } else { @center }
+  if edit knitter is :computer(rival) { return rival.choose(view) }
+  panic("that end is a person's")
+}
+
 pub type Hall {
   last_id: Int = 0,
   players: Table<PlayerId, Player> = Table(),
@@ -202,9 +210,10 @@ pub fn Hall.play(edit self, edit tx: Tx, id: PlayerId, word: Str) {
 pub fn Hall.solo(edit self, edit tx: Tx, id: PlayerId, level: Level, end: End) {
   if @is_seated(id) { return @tell(edit tx, id, :already_in_a_duel) }
   @stop_waiting(id)
+  rival: Knitter = :computer(Computer(level, yarn.other(end)))
   match_id = match end {
-    :outside => @start_match(edit tx, :person(id), :computer(Computer(level)))
-    :center => @start_match(edit tx, :computer(Computer(level)), :person(id))
+    :outside => @start_match(edit tx, :person(id), rival)
+    :center => @start_match(edit tx, rival, :person(id))
   }
 
   @let_computer_move(edit tx, match_id)
@@ -358,8 +367,8 @@ fn Hall.take_turn(edit self, edit tx: Tx, match_id: MatchId, end: End, move: Mov
 fn Hall.let_computer_move(edit self, edit tx: Tx, match_id: MatchId) {
   game = @matches.get(match_id) else return  // The player's move may have ended the duel.
   end = game.duel.whose_turn()
-  :computer(rival) = game.knitter(end) else return
-  move = rival.choose(game.duel.view(end))
+  if game.player(end) is not none { return }
+  move = @matches.at_to_edit(match_id).ask_computer(end)
   @take_turn(edit tx, match_id, end, move) catch _ {
     panic("the computer chooses only moves that are allowed")
   }

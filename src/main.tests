@@ -667,7 +667,7 @@ test "the computer answers a move by itself, but not a refusal or a look" with s
 }
 
 test "the computer moves first from the outside, and its duel has to be finished" with scenarios {
-  (line, level) = each(("solo center", "easy"), ("SOLO Easy Center", "easy"))
+  (line, level) = each(("solo center", "easy"), ("SOLO Hard Center", "hard"))
   with_server(() => {
     connect(["ann"])
     heard = send("ann", "{line}\n")
