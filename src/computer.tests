@@ -78,6 +78,44 @@ test "hard wins at least 800 of 1,000 drawn duels against easy" {
   expect wins >= 800
 }
 
+// The computer's moves, each with the yarn that it saw, against a rival who winds off one stitch.
+fn turns_against_winds(level: Level, end: End, take game: Duel) -> List<(List<Color>, Move)> {
+  var rival = Computer(level, end), turns = List<(List<Color>, Move)>()
+  while not game.is_over() {
+    turn = game.whose_turn()
+    view = game.view(turn)
+    move = if turn == end { rival.choose(view) } else { :wind(1) }
+    game.play(turn, move)
+    if turn == end {
+      turns.push((view.pieces.flat_map(piece => piece.colors) + view.ahead, move))
+    }
+  }
+
+  turns
+}
+
+test "deals that differ in the middle and in the rival's patterns get the same moves until then" {
+  level = each(Level.all)
+  end = each(End.all)
+  for _ in 0..10 {
+    strand = deal.dye_strand()
+    own = deal.draw_patterns()
+    runs = [strand, strand[..60] + deal.dye_strand()[60..120] + strand[120..]].map(colors => {
+      theirs = deal.draw_patterns()
+      game = if end == :outside { Duel(colors, own, theirs) } else { Duel(colors, theirs, own) }
+      turns_against_winds(level, end, game)
+    })
+
+    var at = 0
+    while runs[0][at].0 == runs[1][at].0 {
+      expect runs[0][at].1 == runs[1][at].1
+      at += 1
+    }
+
+    expect at >= 7
+  }
+}
+
 // The newest piece is a scarf's row with a stitch that its stripe doesn't allow.
 fn has_just_lost_a_gamble(view: View) -> Bool {
   some(Piece { purpose: :row(:scarf), colors: row }) = view.pieces.last() else return false

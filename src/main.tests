@@ -636,11 +636,13 @@ fn solo_opening(level: Str, end: Str) -> Text {
     + "A turn may take 5 minutes.\n"
 }
 
-// The lines that announce a rival's moves.
+// The rival's moves that are announced in `text`, as they'd be typed.
 fn rival_moves_in(text: Str) -> List<Text> {
-  text.lines().filter_map(line => {
-    is_move = ["knits", "winds", "unravels"].any(verb => line.starts_with("Your rival {verb}"))
-    if is_move { copy line } else { none }
+  text.lines().filter_map(line => match line.trim_suffix(".").words().list() {
+    ["Your", "rival", "knits", "a", "row", "of", "their", garment] => "knit {garment}"
+    ["Your", "rival", "winds", "off", count, _] => "wind {count}"
+    ["Your", "rival", "unravels", count, _] => "unravel {count}"
+    else => none
   })
 }
 
@@ -656,9 +658,9 @@ test "the computer answers a move by itself, but not a refusal or a look" with s
     heard = send("ann", "wind 2\n")
     expect heard.starts_with("You wind off 2 stitches.\n") and heard.ends_with(your_turn)
     left = match rival_moves_in(heard) {
-      ["Your rival knits a row of their mitten."] => 175
-      ["Your rival knits a row of their hat."] => 174
-      ["Your rival winds off 6 stitches."] => 172
+      ["knit mitten"] => 175
+      ["knit hat"] => 174
+      ["wind 6"] => 172
       else => panic("easy makes one of those moves")
     }
 
@@ -780,4 +782,98 @@ test "someone who waits isn't mentioned once they've gone, or after a duel of tw
     wait(1s)
     expect send("dan", "resign\n").ends_with(verdict_end)
   })
+}
+
+// Player 0 is at the outside. The computer is the other one.
+fn solo_line(level: Str, player: Int) -> Text { "solo {level} {["outside", "center"][player]}\n" }
+
+// Plays the computer's one move in the model, and checks the board that the player is then shown.
+fn check_answer(edit model: Model, level: Str, player: Int, heard: Str) {
+  [move] = rival_moves_in(heard) else panic("the computer makes exactly one move")
+  if level == "easy" { expect move == model.easy_move() }
+  expect model.play(1 - player, move) is none
+  if model.left() == 0 { return }
+
+  board = heard.split_text("\nYour rival ").list().last() else panic("there's no board")
+  unseen = if model.left() > 6 { "???" } else { "" }
+  expect board.contains(
+    "You {model.score(player)}, rival {model.score(1 - player)}. {model.left()} "
+  )
+  expect stripes_in(board) == model.stripes(player)
+  expect board.ends_with("Your end: {model.ahead(player)}{unseen}\n{your_turn}")
+}
+
+// The player mixes careful moves with random ones, some of which are refused.
+test "a whole solo duel has the deal, the rules and the ending of any other" with scenarios {
+  level = each("easy", "hard")
+  player = each(0, 1)
+  for seed in 0..6 {
+    var model = dealt_by(seed, none), rng = random.new(seed)
+    with_dice(seed, none, () => {
+      var heard = send("ann", solo_line(level, player))
+      if player == 1 { check_answer(edit model, level, player, heard) }
+      while model.left() > 0 {
+        line = if rng.below(6) < seed { model.careful_move().1 } else { random_move(edit rng) }
+        heard = send("ann", "{line}\n")
+        if model.play(player, line) is some(refusal) {
+          expect heard == "{refusal}\n"
+        } else if model.left() > 0 {
+          check_answer(edit model, level, player, heard)
+        } else {
+          expect rival_moves_in(heard).is_empty()
+        }
+      }
+
+      winner = if model.score(0) > model.score(1) { 0 } else { 1 }
+      verdict = if player == winner { "You win" } else { "Your rival wins" }
+      expect heard.contains("You {model.score(player)}, rival {model.score(1 - player)}. {verdict}")
+      expect strand_in(heard) == model.strand()
+      expect lines_made_of("mhs.MHS-", heard) == model.marks(player)
+    })
+  }
+}
+
+// Each of the computer's moves, and what it was meant to know as it made it, against a player who
+// always winds off three stitches.
+fn computer_turns(level: Str, player: Int, changed_draw: Int?) -> List<(Text, Text)> {
+  var model = dealt_by(1, changed_draw), heard = "", turns = List<(Text, Text)>()
+  with_dice(1, changed_draw, () => {
+    heard = send("ann", solo_line(level, player) + "wind 3\n".repeat(40))
+  })
+
+  for at, move in rival_moves_in(heard) {
+    if at > 0 or player == 0 { expect model.play(player, "wind 3") is none }
+    turns.push((move, model.known_to(1 - player)))
+    expect model.play(1 - player, move) is none
+  }
+
+  turns
+}
+
+// As above, each deal is one draw away from the first.
+test "the computer's moves don't depend on hidden yarn or the player's patterns" with scenarios {
+  set_time_limit(120s)
+  level = each("easy", "hard")
+  player = each(0, 1)
+  first = dealt_by(1, none)
+  turns = computer_turns(level, player, none)
+
+  // The deals whose difference stayed hidden to the end, and those in which it changed a move.
+  var hidden_yarn = 0, hidden_patterns = 0, noticed = 0
+  for draw in 0..dice.max_draws {
+    other = dealt_by(1, draw)
+    other_turns = computer_turns(level, player, draw)
+    var at = 0
+    while at < turns.size and turns[at].1 == other_turns[at].1 {
+      expect turns[at].0 == other_turns[at].0
+      at += 1
+    }
+
+    noticed += Int(turns.map(turn => turn.0) != other_turns.map(turn => turn.0))
+    if at < turns.size { continue }
+    hidden_yarn += Int(other.strand() != first.strand())
+    hidden_patterns += Int(other.stripes(player) != first.stripes(player))
+  }
+
+  expect hidden_yarn > 0 and hidden_patterns > 0 and noticed > 0
 }

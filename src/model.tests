@@ -136,6 +136,20 @@ pub fn Model.careful_move(self) -> (Int, Text) {
   (@turn, line)
 }
 
+// The easy computer's move for whoever's turn it is.
+pub fn Model.easy_move(self) -> Text {
+  side = @sides[@turn]
+  sight = @ahead(@turn)
+  for (name, width, row_count, first_stripe) in [("mitten", 3, 4, 0), ("hat", 4, 6, 2)] {
+    rows = side.rows(name).size
+    if rows == row_count or sight.size < width { continue }
+    allowed = side.stripes[first_stripe + rows / 2]
+    if sight[..width].bytes.all(stitch => allowed.bytes.has(stitch)) { return "knit {name}" }
+  }
+
+  "wind {sight.size}"
+}
+
 // All the colors and scores that a player is meant to know at this point.
 pub fn Model.known_to(self, player: Int) -> Text {
   side = @sides[player]
