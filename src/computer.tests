@@ -1,3 +1,4 @@
+import random
 import ./deal
 import ./duel { Duel }
 import ./helpers { colors, pattern_of }
@@ -76,6 +77,28 @@ test "hard wins at least 800 of 1,000 drawn duels against easy" {
   }
 
   expect wins >= 800
+}
+
+// A rival who dawdles, races or unravels takes the computer to boards that easy never would.
+test "whatever its rival does, none of the computer's moves is refused" (
+  level: Level,
+  end: End,
+  seed: u16,
+  moves: List<Move>,
+) {
+  var game = Duel.new(deal.dye_strand(), deal.draw_patterns(), deal.draw_patterns())
+  var rival = Computer(level, end), rng = random.new(seed)
+  while not game.is_over() {
+    turn = game.whose_turn()
+    view = game.view(turn)
+    if turn == end {
+      game.play(turn, rival.choose(view))
+    } else if view.ball_size <= 8 and rng.below(2) == 0 and view.allows(:unravel(1)) {
+      game.play(turn, :unravel(view.pieces.size))
+    } else {
+      game.play(turn, rng.choice(moves.filter(move => view.allows(move))) else :wind(1))
+    }
+  }
 }
 
 // The computer's moves, each with the yarn that it saw, against a rival who winds off one stitch.

@@ -877,3 +877,30 @@ test "the computer's moves don't depend on hidden yarn or the player's patterns"
 
   expect hidden_yarn > 0 and hidden_patterns > 0 and noticed > 0
 }
+
+test "a hundred solo duels all end, and two people beside them hear only their own" with scenarios {
+  set_time_limit(120s)
+  with_server(() => {
+    connect(["ann", "bob", "cat"])
+    expect send("cat", "play wool\n") == waiting
+    opening = open_duel()
+    (exchanges, solos) = tasks.all(
+      () => play_at_random(1),
+      () => tasks.map_index(100, number => {
+        name = "solo-{number}"
+        var heard = send(name, solo_line("hard", number % 2))
+        while not heard.contains("The ends meet!") {
+          expect heard.ends_with(your_turn)
+          heard = send(name, "wind {if heard.contains("???\nYour turn") { 6 } else { 1 }}\n")
+        }
+
+        heard
+      }),
+    )
+
+    _ = check_duel(opening, exchanges)
+    expect Set.of(solos.map(strand_in)).size == 100
+    expect solos.all(heard => heard.ends_with(verdict_end))
+    expect send("cat", "look\n") == waiting
+  })
+}

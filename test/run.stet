@@ -1,5 +1,5 @@
-// Checks the built server on real sockets, with many of the longest duels at once. Its path is in
-// PROGRAM, and a free port in PORT.
+// Checks the built server on real sockets, with many of the longest duels at once, between people
+// and against the computer. Its path is in PROGRAM, and a free port in PORT.
 import exec
 import net
 import settings
@@ -17,6 +17,11 @@ fn main() {
   if Exec.stream(server, :output)?.next() is none { panic("the server didn't start") }
 
   _ = tasks.map_index(duel_count, number => play_longest_duel(port, "table-{number}"))
+  _ = tasks.all(
+    () => tasks.map_index(duel_count, number => play_long_solo(port, number)),
+    () => play_longest_duel(port, ""),
+  )
+
   send_huge_line(port)
   _ = tasks.map_index(20, number => type_far_ahead(port, number))
 
@@ -59,6 +64,30 @@ fn play_longest_duel(port: net.Port, word: Str) {
     wait_for(edit player, "0 in garments + 180 in waste + 0 in the ball = 180 stitches")
     wait_for(edit player, "a tie goes to the center")
   }
+}
+
+// The player winds off a stitch at a time against hard, and unravels it all when the ends are
+// close.
+fn play_long_solo(port: net.Port, number: Size) {
+  socket = net.connect("127.0.0.1", port)
+  var player = listener.wrap_outgoing(socket.id(), 60s), pieces = 0, unravels = 0, is_close = false
+  player.send("color on\nsolo hard {if number % 2 == 0 { "outside" } else { "center" }}\n")
+  loop {
+    line = player.read_line(1024)
+    if line.contains("The ends meet!") { break }
+    if line.contains("Your end:") { is_close = not line.contains("???") }
+    if not line.starts_with("Your turn") { continue }
+    if is_close and pieces > 0 and unravels < 3 {
+      player.send("unravel {pieces}\n")
+      pieces = 0
+      unravels += 1
+    } else {
+      player.send("wind 1\n")
+      pieces += 1
+    }
+  }
+
+  wait_for(edit player, "+ 0 in the ball = 180 stitches")
 }
 
 // The line is far larger than a connection's memory limit.
