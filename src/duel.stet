@@ -101,6 +101,9 @@ spec fn is_allowed(duel: Duel, end: End, move: Move) -> Bool {
   fits and end == duel.turn and left > 0 and duel.forfeited_by is none
 }
 
+// No one move can empty the ball.
+pub spec fn has_yarn_to_spare(duel: Duel) -> Bool { duel.strand.ball.size > 8 }
+
 // No duel can go on for more moves than this.
 spec fn moves_left(duel: Duel) -> Int {
   unravels = duel.outside.unravels_left + duel.center.unravels_left
@@ -139,6 +142,8 @@ pub fn Duel.play(edit self, end: End, move: Move) fails Refusal {
   claim if end == old @turn and not (old self).is_over() and move == :wind(1) { succeeds }
   claim if succeeds { 0 <= moves_left(self) < moves_left(old self) }
 
+  claim if has_yarn_to_spare(old self) and succeeds { not @is_over() }
+
   if @refusal(end, move) is some(reason) { fail reason }
   match move {
     :knit(garment) => @strand.pull(end, :row(garment), garment.width)
@@ -157,6 +162,9 @@ pub type Attempt = played(Duel) | refused(Refusal)
 
 // What would come of a move. This is for claims, which can't call `play` since it edits the duel.
 pub fn Duel.after(self, end: End, move: Move) -> Attempt {
+  claim never panics
+  claim terminates
+
   var next = copy self
   next.play(end, move) catch reason { return :refused(reason) }
   :played(next)
@@ -206,6 +214,8 @@ pub fn View.allows(self, move: Move) -> Bool {
 }
 
 pub fn Duel.view(self, end: End) -> View {
+  claim never panics
+  claim terminates
   claim result.ahead == ball_from(@strand, end)[..min(6, @strand.ball.size)]
   claim result.is_my_turn == (end == @turn) and result.ball_size == @strand.ball.size
   claim result.patterns == @knitter(end).patterns and result.pieces == @strand.pieces(end)
@@ -243,6 +253,13 @@ pub proof fn refusals_hide_the_rest(a: Duel, b: Duel, end: End, move: Move) {
   claim if a.after(end, move) is :refused(reason) { b.after(end, move) == :refused(reason) }
 }
 
+// A knitter whose turn it is can tell from their own board which moves will be played.
+pub proof fn view_knows_the_rules(duel: Duel, end: End, move: Move) {
+  require not duel.is_over() and duel.whose_turn() == end
+
+  claim duel.view(end).allows(move) == (duel.after(end, move) is :played(_))
+}
+
 pub data Work { patterns: List<Pattern>, pieces: List<Piece>, score: Int }
 
 // Everything about a duel that's over.
@@ -255,6 +272,9 @@ pub fn Outcome.work(self, end: End) -> read Work {
 }
 
 pub fn Duel.outcome(self) -> Outcome? {
+  claim never panics
+  claim terminates
+
   // Nothing is given away until the ends meet or someone forfeits.
   claim (result is not none) == (@strand.ball.is_empty() or @forfeited_by is not none)
 

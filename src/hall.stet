@@ -4,7 +4,7 @@ import shared_state { SharedState, Table, Tx, Visitor }
 import tasks
 import ./computer { Computer, Level }
 import ./deal
-import ./duel { Duel, Move, Outcome, Refusal, View }
+import ./duel { Duel, Move, Outcome, Refusal, View, has_yarn_to_spare }
 import ./yarn { End }
 
 pub const minutes_per_turn = 5
@@ -80,6 +80,18 @@ fn Match.solo_player(self) -> PlayerId? {
 
 // The one place where a computer is shown anything.
 fn Match.ask_computer(edit self, end: End) -> Move {
+  proved require not @duel.is_over() and @duel.whose_turn() == end
+
+  // Its move, and all that it remembers, follow from what it knew and from its own board.
+  claim (old self).knitter(end) is :computer(was)
+    and @knitter(end) is :computer(now)
+    and (now, result) == was.after((old @duel).view(end))
+  claim identical(@duel, old @duel) and @deadline == old @deadline
+  claim @knitter(yarn.other(end)) == (old self).knitter(yarn.other(end))
+
+  // The move won't be refused.
+  claim @duel.after(end, result) is :played(_) by { duel.view_knows_the_rules(@duel, end, result) }
+
   view = @duel.view(end)
   edit knitter = if end == :outside { @outside } else { @center }
   if edit knitter is :computer(rival) { return rival.choose(view) }
@@ -108,7 +120,7 @@ pub type Hall {
     }
   }
 
-  // No duel is kept without a player in it.
+  // No duel is kept without a player in it, so no computer outlives its player.
   claim every match_id: MatchId {
     if @matches.get(match_id) is some(game) {
       game.player(:outside) is not none or game.player(:center) is not none
@@ -208,6 +220,36 @@ pub fn Hall.play(edit self, edit tx: Tx, id: PlayerId, word: Str) {
 
 // Starts a duel against the computer, with the player at `end`.
 pub fn Hall.solo(edit self, edit tx: Tx, id: PlayerId, level: Level, end: End) {
+  claim if (old self).is_seated(id) { only_tells(old self, self, id, :already_in_a_duel) }
+
+  // Nobody else is disturbed, and the duels that are under way carry on as they were.
+  claim keeps_others(old self, self, id, id)
+  claim every match_id: MatchId {
+    if (old @matches).has(match_id) {
+      identical(@matches.get(match_id), (old @matches).get(match_id))
+    }
+  }
+
+  // The player has the end and the level that they asked for, and it's their turn.
+  claim if not (old self).is_seated(id) {
+    @players.get(id)?.place is some(:seated(match_id, seated_end))
+      and seated_end == end
+      and @matches.get(match_id) is some(game)
+      and game.knitter(yarn.other(end)).level() == level
+      and game.duel.whose_turn() == end
+  }
+
+  // The computer begins by knowing only its level and its end.
+  claim before Hall.start_match(_, _, outside, center) {
+    (if end == :outside { center } else { outside }) == :computer(Computer(level, yarn.other(end)))
+  }
+
+  // The player's first turn has a full clock.
+  claim if not (old self).is_seated(id) and @players.get(id)?.place is some(:seated(match_id, _)) {
+    @matches.get(match_id) is some(game)
+      and (last next_deadline() returned deadline and game.deadline == deadline)
+  }
+
   if @is_seated(id) { return @tell(edit tx, id, :already_in_a_duel) }
   @stop_waiting(id)
   rival: Knitter = :computer(Computer(level, yarn.other(end)))
@@ -216,7 +258,11 @@ pub fn Hall.solo(edit self, edit tx: Tx, id: PlayerId, level: Level, end: End) {
     :center => @start_match(edit tx, rival, :person(id))
   }
 
+  prove @matches.at(match_id).player(end) == id
+  prove @matches.at(match_id).knitter(yarn.other(end)) == rival
   @let_computer_move(edit tx, match_id)
+  prove @matches.has(match_id) and @matches.at(match_id).player(end) == id
+  prove @players.get(id)?.place == :seated(match_id, end)
 }
 
 fn Hall.stop_waiting(edit self, id: PlayerId) {
@@ -239,6 +285,25 @@ fn Hall.start_match(edit self, edit tx: Tx, outside: Knitter, center: Knitter) -
       and draws.size == 2
       and draws[0].result == first
       and draws[1].result == second
+  }
+
+  claim @matches.get(result) is some(game)
+    and game.outside == outside
+    and game.center == center
+    and (last Duel.new returned dealt and game.duel == dealt)
+    and (last next_deadline() returned deadline and game.deadline == deadline)
+  claim if center.player() is some(id) {
+    was_told(old self, self, id, [
+      :started(:center, outside.level(), @matches.at(result).duel.view(:center)),
+    ])
+  }
+
+  claim has_yarn_to_spare(@matches.at(result).duel)
+    and @matches.at(result).duel.whose_turn() == :outside
+  claim not (old @matches).has(result)
+  claim keeps_others(old self, self, outside.player(), center.player())
+  claim every other: MatchId {
+    other == result or identical(@matches.get(other), (old @matches).get(other))
   }
 
   @last_id += 1
@@ -305,6 +370,49 @@ spec fn touches_only(before: Hall, after: Hall, match_id: MatchId) -> Bool {
   }) and keeps_others(before, after, game.player(:outside), game.player(:center))
 }
 
+// The match now has this duel, or has gone if the duel is over.
+spec fn is_kept(hall: Hall, match_id: MatchId, next: Duel) -> Bool {
+  if next.is_over() {
+    not hall.matches.has(match_id)
+  } else {
+    hall.matches.get(match_id)?.duel == next
+  }
+}
+
+// A move at `end` has led to `next`. Each player is told just the move, their board and any ending.
+spec fn has_moved(
+  before: Hall,
+  after: Hall,
+  match_id: MatchId,
+  end: End,
+  move: Move,
+  next: Duel,
+) -> Bool {
+  game = before.matches.get(match_id) else return false
+  rival_end = yarn.other(end)
+  mine = [Notice.you_moved(move, next.view(end))]
+    + last_notices(next, end, :ends_met, hears_of_waiting(before, game, end))
+  theirs = [Notice.rival_moved(move, next.view(rival_end))]
+    + last_notices(next, rival_end, :ends_met, hears_of_waiting(before, game, rival_end))
+  is_kept(after, match_id, next)
+    and was_told(before, after, game.player(end), mine)
+    and was_told(before, after, game.player(rival_end), theirs)
+}
+
+spec fn outbox_of(hall: Hall, id: PlayerId) -> [Notice] { hall.players.get(id)?.outbox else [] }
+
+// The computer at `end` has made a move that led to `next`, and is now `rival`.
+spec fn has_answered(
+  after: Hall,
+  match_id: MatchId,
+  end: End,
+  rival: Computer,
+  next: Duel,
+) -> Bool {
+  is_kept(after, match_id, next)
+    and (next.is_over() or after.matches.get(match_id)?.knitter(end) == :computer(rival))
+}
+
 pub fn Hall.move(edit self, edit tx: Tx, id: PlayerId, move: Move) {
   claim if not (old self).is_seated(id) { only_tells(old self, self, id, :not_in_a_duel) }
   claim if (old @players).get(id)?.place is some(:seated(match_id, _)) {
@@ -321,19 +429,33 @@ pub fn Hall.move(edit self, edit tx: Tx, id: PlayerId, move: Move) {
       :refused(reason) => identical(@matches.get(match_id), some(game))
         and was_told(old self, self, id, [:refused(reason)])
         and was_told(old self, self, rival, [])
-      :played(next) => {
-        mine: Notice = :you_moved(move, next.view(end))
-        theirs: Notice = :rival_moved(move, next.view(rival_end))
-        match next.outcome() {
-          none => @matches.get(match_id)?.duel == next
-            and was_told(old self, self, id, [mine])
-            and was_told(old self, self, rival, [theirs])
-          some(outcome) => not @matches.has(match_id)
-            and was_told(old self, self, id, [mine, :ended(end, :ends_met, outcome)])
-            and was_told(old self, self, rival, [theirs, :ended(rival_end, :ends_met, outcome)])
-        }
-      }
+      :played(next) => (rival is none and not next.is_over())
+        or has_moved(old self, self, match_id, end, move, next)
     }
+  }
+
+  // If that leaves the computer to move, it does so just once, from what it knew and its own board.
+  claim if (old @players).get(id)?.place is some(:seated(match_id, end))
+      and (old @matches).get(match_id) is some(game)
+      and game.knitter(yarn.other(end)) is :computer(was)
+      and game.duel.after(end, move) is :played(next)
+      and not next.is_over() {
+    heard = outbox_of(old self, id) + [:you_moved(move, next.view(end))]
+    rival_end = yarn.other(end)
+    (now, answer) = was.after(next.view(rival_end))
+    next.after(rival_end, answer) is :played(last)
+      and has_answered(self, match_id, rival_end, now, last)
+      and outbox_of(self, id)
+        == heard
+          + [:rival_moved(answer, last.view(end))]
+          + last_notices(last, end, :ends_met, @waiting.has(""))
+  }
+
+  // A player is never left waiting for the computer.
+  claim if (old @players).get(id)?.place is some(:seated(match_id, end))
+      and (old @matches).get(match_id)?.duel.whose_turn() == end
+      and @matches.get(match_id) is some(game) {
+    game.player(game.duel.whose_turn()) is not none
   }
 
   // Every move that's played, of whatever kind, gives the rival a full clock.
@@ -348,11 +470,70 @@ pub fn Hall.move(edit self, edit tx: Tx, id: PlayerId, move: Move) {
     return @tell(edit tx, id, :refused(reason))
   }
 
+  spec moved = self
+  spec first = (old @matches).at(match_id)
+  prove first.player(end) == id
+  prove identical(@waiting, old @waiting)
+  prove if @matches.get(match_id) is some(game) {
+    game.player(end) == id
+      and game.knitter(yarn.other(end)) == first.knitter(yarn.other(end))
+      and game.duel.whose_turn() == yarn.other(end)
+  }
+
+  prove if first.duel.after(end, move) returns :played(next) {
+    if not next.is_over() { @matches.get(match_id)?.duel == next }
+  }
+
+  prove if @matches.get(match_id) is some(game) {
+    if game.duel.view(end) returns mine { was_told(old self, self, id, [:you_moved(move, mine)]) }
+  }
+
+  prove if @matches.get(match_id) is some(game) {
+    if game.duel.view(end) returns mine {
+      outbox_of(self, id) == outbox_of(old self, id) + [:you_moved(move, mine)]
+    }
+  }
+
   @let_computer_move(edit tx, match_id)
+  prove if first.player(yarn.other(end)) is not none or not moved.matches.has(match_id) {
+    identical(self, moved)
+  }
 }
 
 // People and the computer both move through here.
 fn Hall.take_turn(edit self, edit tx: Tx, match_id: MatchId, end: End, move: Move) {
+  claim touches_only(old self, self, match_id)
+  claim (old @matches).get(match_id) is some(game) and match game.duel.after(end, move) {
+    :refused(reason) => fails reason
+      and identical(@matches.get(match_id), some(game))
+      and keeps_others(old self, self, none, none)
+    :played(next) => succeeds and has_moved(old self, self, match_id, end, move, next)
+  }
+
+  claim if succeeds and @matches.get(match_id) is some(game) {
+    (old @matches).get(match_id) is some(was)
+      and game.outside == was.outside
+      and game.center == was.center
+      and (last next_deadline() returned deadline and game.deadline == deadline)
+  }
+
+  claim if (old @matches).get(match_id) is some(was) and has_yarn_to_spare(was.duel) {
+    @matches.has(match_id)
+  }
+
+  claim if (old @matches).get(match_id)?.duel.after(end, move) is some(:played(next)) {
+    succeeds and is_kept(self, match_id, next)
+  }
+
+  claim if succeeds and @matches.get(match_id) is some(game) {
+    was_told(old self, self, game.player(end), [:you_moved(move, game.duel.view(end))])
+  }
+
+  claim if fails { keeps_duels(old self, self) }
+  claim if succeeds and @matches.get(match_id) is some(game) {
+    not game.duel.is_over() and game.duel.whose_turn() == yarn.other(end)
+  }
+
   @matches.at_to_edit(match_id).duel.play(end, move)
   @matches.at_to_edit(match_id).deadline = next_deadline()
   game = copy @matches.at(match_id)
@@ -365,13 +546,80 @@ fn Hall.take_turn(edit self, edit tx: Tx, match_id: MatchId, end: End, move: Mov
 // Does nothing unless it's the computer's turn. That turn is taken in the same change as the one
 // that began it, so the player's next line, and the clock, never find the computer still to move.
 fn Hall.let_computer_move(edit self, edit tx: Tx, match_id: MatchId) {
+  proved require if @matches.get(match_id) is some(game) { not game.duel.is_over() }
+
+  // It takes one turn, with the move that it chose from its own board.
+  claim if (old @matches).get(match_id) is some(game)
+      and game.knitter(game.duel.whose_turn()) is :computer(was) {
+    end = game.duel.whose_turn()
+    (now, answer) = was.after(game.duel.view(end))
+    game.duel.after(end, answer) is :played(next)
+      and game.solo_player() is some(id)
+      and has_answered(self, match_id, end, now, next)
+      and outbox_of(self, id)
+        == outbox_of(old self, id)
+          + [:rival_moved(answer, next.view(yarn.other(end)))]
+          + last_notices(next, yarn.other(end), :ends_met, @waiting.has(""))
+  } else {
+    identical(self, old self) and next_deadline never called
+  }
+
+  claim if (old @matches).has(match_id) { touches_only(old self, self, match_id) }
+  claim if (old @matches).get(match_id) is some(was) and has_yarn_to_spare(was.duel) {
+    @matches.has(match_id)
+  }
+
+  claim if @matches.get(match_id) is some(game) {
+    game.player(game.duel.whose_turn()) is not none
+      and (old @matches).get(match_id) is some(was)
+      and every end: End {
+        game.player(end) == was.player(end)
+          and game.knitter(end).level() == was.knitter(end).level()
+      }
+  }
+
+  claim if (old @matches).get(match_id) is some(was)
+      and was.player(was.duel.whose_turn()) is none
+      and @matches.get(match_id) is some(game) {
+    last next_deadline() returned deadline and game.deadline == deadline
+  }
+
   game = @matches.get(match_id) else return  // The player's move may have ended the duel.
   end = game.duel.whose_turn()
   if game.player(end) is not none { return }
+  spec first = game
   move = @matches.at_to_edit(match_id).ask_computer(end)
+  spec asked = self
+  prove first.knitter(end) is :computer(was) and was.after(first.duel.view(end)).1 == move
+  prove @matches.get(match_id) is some(kept)
+    and identical(kept.duel, first.duel)
+    and every each: End { kept.player(each) == first.player(each) }
+  prove identical(@players, old @players) and identical(@waiting, old @waiting)
   @take_turn(edit tx, match_id, end, move) catch _ {
     panic("the computer chooses only moves that are allowed")
   }
+
+  prove first.duel.after(end, move) is :played(next)
+    and has_moved(asked, self, match_id, end, move, next)
+  prove first.duel.after(end, move) is :played(next)
+    and has_moved(old self, self, match_id, end, move, next)
+  spec viewer = yarn.other(end)
+  prove first.solo_player() is not none and first.solo_player() == first.player(viewer)
+  prove hears_of_waiting(old self, first, viewer) == @waiting.has("")
+  prove first.knitter(end) is :computer(was)
+    and if @matches.get(match_id) is some(kept) {
+      kept.knitter(end) == :computer(was.after(first.duel.view(end)).0)
+    } else {
+      true
+    }
+
+  prove first.duel.after(end, move) is :played(next) and is_kept(self, match_id, next)
+  prove first.duel.after(end, move) is :played(next)
+    and first.player(viewer) is some(id)
+    and outbox_of(self, id)
+      == outbox_of(old self, id)
+        + [:rival_moved(move, next.view(viewer))]
+        + last_notices(next, viewer, :ends_met, @waiting.has(""))
 }
 
 pub fn Hall.look(edit self, edit tx: Tx, id: PlayerId) {
@@ -431,7 +679,7 @@ fn Hall.call_time(edit self, edit tx: Tx, match_id: MatchId, now: MonotonicTime)
   @forfeit(edit tx, match_id, late, :out_of_time)
 }
 
-// The duel has gone, and the rival of the knitter at `loser` has been told that they've won.
+// The duel has gone, and its players have been told that the knitter at `loser` has lost.
 spec fn has_forfeited(
   before: Hall,
   after: Hall,
@@ -443,40 +691,76 @@ spec fn has_forfeited(
   winner = yarn.other(loser)
   touches_only(before, after, match_id)
     and not after.matches.has(match_id)
-    and if game.player(winner) is some(id) {
-      after.players.get(id) is some(player)
-        and player.place == :lobby
-        and player.outbox.last() is some(:ended(end, how, outcome))
-        and end == winner
-        and how == ending
-        and outcome.winner == winner
-    } else {
-      true
-    }
+    and has_heard_verdict(before, after, game, winner, ending, winner)
+    and (ending == :left or has_heard_verdict(before, after, game, loser, ending, winner))
+}
+
+// Any player at `end` is back in the lobby, and the last that they've heard is how the duel ended
+// and who won. A solo player may also have been told that someone is waiting.
+spec fn has_heard_verdict(
+  before: Hall,
+  after: Hall,
+  game: Match,
+  end: End,
+  ending: Ending,
+  winner: End,
+) -> Bool {
+  id = game.player(end) else return true
+  after.players.get(id) is some(player)
+    and player.place == :lobby
+    and player.outbox.get(player.outbox.size - 1 - Int(hears_of_waiting(before, game, end)))
+      is some(:ended(told_end, how, outcome))
+    and told_end == end
+    and how == ending
+    and outcome.winner == winner
 }
 
 fn Hall.forfeit(edit self, edit tx: Tx, match_id: MatchId, end: End, ending: Ending) {
   claim has_forfeited(old self, self, match_id, end, ending)
 
   @matches.at_to_edit(match_id).duel.forfeit(end)
+  spec game = @matches.at(match_id)
+  prove every each: End {
+    game.player(each) == (old @matches).at(match_id).player(each)
+  }
+
+  spec lost = self
   @end_match(edit tx, match_id, ending)
+  prove touches_only(old self, self, match_id)
+  prove every each: End {
+    has_heard_verdict(lost, self, game, each, ending, yarn.other(end))
+  }
+
+  prove every each: End {
+    has_heard_verdict(old self, self, game, each, ending, yarn.other(end))
+  }
 }
 
-// What the player at `end` hears as a duel ends. Only a solo player is told of someone who is
-// waiting, and never of someone who gave a word.
-spec fn last_notices(hall: Hall, game: Match, end: End, ending: Ending) -> [Notice] {
-  outcome = game.duel.outcome() else return []
+// Only a solo player is told of someone who is waiting, and never of someone who gave a word.
+spec fn hears_of_waiting(hall: Hall, game: Match, end: End) -> Bool {
+  game.player(yarn.other(end)) is none and hall.waiting.has("")
+}
+
+// What the player at `end` hears if the duel is over.
+spec fn last_notices(last: Duel, end: End, ending: Ending, mentions_waiting: Bool) -> [Notice] {
+  outcome = last.outcome() else return []
   verdict: Notice = :ended(end, ending, outcome)
-  is_solo = game.player(yarn.other(end)) is none
-  if is_solo and hall.waiting.has("") { [verdict, :someone_is_waiting] } else { [verdict] }
+  if mentions_waiting { [verdict, :someone_is_waiting] } else { [verdict] }
 }
 
 // Tells both players the outcome, and returns them to the lobby.
 fn Hall.end_match(edit self, edit tx: Tx, match_id: MatchId, ending: Ending) {
   claim touches_only(old self, self, match_id) and not @matches.has(match_id)
   claim (old @matches).get(match_id) is some(game) and game.duel.is_over() and every end: End {
-    was_told(old self, self, game.player(end), last_notices(old self, game, end, ending))
+    notices = last_notices(game.duel, end, ending, hears_of_waiting(old self, game, end))
+    was_told(old self, self, game.player(end), notices)
   }
+
+  claim (old @matches).get(match_id) is some(game)
+    and game.duel.outcome() is some(outcome)
+    and every end: End {
+      has_heard_verdict(old self, self, game, end, ending, outcome.winner)
+    }
 
   game = copy @matches.at(match_id)
   outcome = game.duel.outcome() else panic("a match ends only when its duel is over")

@@ -197,6 +197,7 @@ fn moves_to_consider(view: View, ahead: [Color], palette: Palette, work: Work) -
 // pulled.
 pub fn best_move(view: View, seen: [Color], used: Size, end: End) -> Move {
   require view.ball_size > 0 and used < seen.size
+  claim view.allows(result)
 
   palette = palette_of(view)
   now = Playout(view, used, palette)
