@@ -90,7 +90,9 @@ fn Match.ask_computer(edit self, end: End) -> Move {
   claim @knitter(yarn.other(end)) == (old self).knitter(yarn.other(end))
 
   // The move won't be refused.
-  claim @duel.after(end, result) is :played(_) by { duel.view_knows_the_rules(@duel, end, result) }
+  claim @duel.after(end, result) is :played(_) by {
+    duel.view_knows_the_rules(@duel, end, result)  // The computer goes by what its board allows.
+  }
 
   view = @duel.view(end)
   edit knitter = if end == :outside { @outside } else { @center }
@@ -292,11 +294,17 @@ fn Hall.start_match(edit self, edit tx: Tx, outside: Knitter, center: Knitter) -
     and game.center == center
     and (last Duel.new returned dealt and game.duel == dealt)
     and (last next_deadline() returned deadline and game.deadline == deadline)
-  claim if center.player() is some(id) {
-    was_told(old self, self, id, [
-      :started(:center, outside.level(), @matches.at(result).duel.view(:center)),
+
+  // Each player is seated, and is told their end, their board and any computer's level.
+  claim if outside.player() is some(id) { @players.get(id)?.place == :seated(result, :outside) }
+  claim if center.player() is some(id) { @players.get(id)?.place == :seated(result, :center) }
+  claim @matches.get(result) is some(game)
+    and was_told(old self, self, outside.player(), [
+      :started(:outside, center.level(), game.duel.view(:outside)),
     ])
-  }
+    and was_told(old self, self, center.player(), [
+      :started(:center, outside.level(), game.duel.view(:center)),
+    ])
 
   claim has_yarn_to_spare(@matches.at(result).duel)
     and @matches.at(result).duel.whose_turn() == :outside
@@ -470,10 +478,8 @@ pub fn Hall.move(edit self, edit tx: Tx, id: PlayerId, move: Move) {
     return @tell(edit tx, id, :refused(reason))
   }
 
-  spec moved = self
   spec first = (old @matches).at(match_id)
   prove first.player(end) == id
-  prove identical(@waiting, old @waiting)
   prove if @matches.get(match_id) is some(game) {
     game.player(end) == id
       and game.knitter(yarn.other(end)) == first.knitter(yarn.other(end))
@@ -485,19 +491,12 @@ pub fn Hall.move(edit self, edit tx: Tx, id: PlayerId, move: Move) {
   }
 
   prove if @matches.get(match_id) is some(game) {
-    if game.duel.view(end) returns mine { was_told(old self, self, id, [:you_moved(move, mine)]) }
-  }
-
-  prove if @matches.get(match_id) is some(game) {
     if game.duel.view(end) returns mine {
       outbox_of(self, id) == outbox_of(old self, id) + [:you_moved(move, mine)]
     }
   }
 
   @let_computer_move(edit tx, match_id)
-  prove if first.player(yarn.other(end)) is not none or not moved.matches.has(match_id) {
-    identical(self, moved)
-  }
 }
 
 // People and the computer both move through here.
@@ -517,6 +516,7 @@ fn Hall.take_turn(edit self, edit tx: Tx, match_id: MatchId, end: End, move: Mov
       and (last next_deadline() returned deadline and game.deadline == deadline)
   }
 
+  // The rest follow from those, and are spelled out for the proofs about two turns in a row.
   claim if (old @matches).get(match_id) is some(was) and has_yarn_to_spare(was.duel) {
     @matches.has(match_id)
   }
@@ -569,6 +569,7 @@ fn Hall.let_computer_move(edit self, edit tx: Tx, match_id: MatchId) {
     @matches.has(match_id)
   }
 
+  // It's then a person's turn, and everyone has the seat that they had.
   claim if @matches.get(match_id) is some(game) {
     game.player(game.duel.whose_turn()) is not none
       and (old @matches).get(match_id) is some(was)
@@ -589,23 +590,16 @@ fn Hall.let_computer_move(edit self, edit tx: Tx, match_id: MatchId) {
   if game.player(end) is not none { return }
   spec first = game
   move = @matches.at_to_edit(match_id).ask_computer(end)
-  spec asked = self
   prove first.knitter(end) is :computer(was) and was.after(first.duel.view(end)).1 == move
   prove @matches.get(match_id) is some(kept)
     and identical(kept.duel, first.duel)
     and every each: End { kept.player(each) == first.player(each) }
-  prove identical(@players, old @players) and identical(@waiting, old @waiting)
   @take_turn(edit tx, match_id, end, move) catch _ {
     panic("the computer chooses only moves that are allowed")
   }
 
-  prove first.duel.after(end, move) is :played(next)
-    and has_moved(asked, self, match_id, end, move, next)
-  prove first.duel.after(end, move) is :played(next)
-    and has_moved(old self, self, match_id, end, move, next)
   spec viewer = yarn.other(end)
   prove first.solo_player() is not none and first.solo_player() == first.player(viewer)
-  prove hears_of_waiting(old self, first, viewer) == @waiting.has("")
   prove first.knitter(end) is :computer(was)
     and if @matches.get(match_id) is some(kept) {
       kept.knitter(end) == :computer(was.after(first.duel.view(end)).0)
