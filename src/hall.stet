@@ -212,6 +212,11 @@ pub fn Hall.play(edit self, edit tx: Tx, id: PlayerId, word: Str) {
   @stop_waiting(id)  // Otherwise a second `play` would pair them with themselves.
   if @waiting.get(word) is some(rival) {
     @stop_waiting(rival)
+
+    // Without this step, the proof needs the longer search.
+    prove keeps_others(old self, self, id, rival)
+      and rival != id
+      and (old @waiting).get(word) == rival
     _ = @start_match(edit tx, :person(rival), :person(id))
   } else {
     @waiting.put(word, id)
@@ -530,8 +535,9 @@ fn Hall.take_turn(edit self, edit tx: Tx, match_id: MatchId, end: End, move: Mov
   }
 
   claim if fails { keeps_duels(old self, self) }
+  claim if succeeds and @matches.get(match_id) is some(game) { not game.duel.is_over() }
   claim if succeeds and @matches.get(match_id) is some(game) {
-    not game.duel.is_over() and game.duel.whose_turn() == yarn.other(end)
+    game.duel.whose_turn() == yarn.other(end)
   }
 
   @matches.at_to_edit(match_id).duel.play(end, move)
