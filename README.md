@@ -10,8 +10,9 @@ you play with any line-by-line client.
     tmp/main --listen 127.0.0.1:9000
 
 Each player connects, as with `nc 127.0.0.1 9000`, and types `play`. Friends can find each other by
-typing the same word, as in `play wool`. `help` lists the commands, `rules` explains the game, and
-`color on` shows the yarn in color. Duels are kept in memory, and end when the server stops.
+typing the same word, as in `play wool`, and `solo` plays the computer. `help` lists the commands,
+`rules` explains the game, and `color on` shows the yarn in color. Duels are kept in memory, and end
+when the server stops.
 The server takes one connection for each 256 KB of its memory, which `STET_MEMORY` can limit.
 
 ## The game
@@ -43,11 +44,30 @@ gamble. This one was lost on its last stitch, which shows in lower case:
 When the ends meet, the whole strand is laid out and the higher score wins. A tie goes to the center.
 You forfeit if you resign, hang up or take more than five minutes over a turn.
 
+## Playing the computer
+
+`solo [easy|hard] [outside|center]` starts a duel at once. The end is yours, and the defaults are easy
+and outside. The computer plays by the same rules, and knows only what its own board has shown it and
+what `rules` says. If someone is waiting on a plain `play` when your duel ends, you're told.
+
+**Easy** knits its mitten if the next row is all in sight and would match, or else its hat on the same
+terms. Otherwise it winds off all that it sees.
+
+**Hard** remembers the yarn at its end, and makes 64 guesses at the rest that fit the way yarn is dyed.
+For each move that it's considering, it plays the duel out over every guess by a simple rule, against
+a rival who keeps their pace and goes on scoring. It takes the move with the best prospects of
+winning. That has it wind up to the start of a band that it needs, gamble on its scarf about three
+times a duel, and unravel a spoiled row when that's worth the turns.
+
+Hard won 18,456 of 20,000 drawn duels against easy, half from each end, which is 923 in 1,000. It
+thinks for about 0.2 ms a move. With a hundred people playing it at once, the slowest reply that was
+measured took 36 ms.
+
 ## What's proved
 
-The proofs cover the rules of a duel, and the hall that seats players and queues their notices. They
-stop at a player's outbox, before a notice is put into words and sent. They're about calls that
-return, so they don't rule out a panic.
+The proofs cover the rules of a duel, the computer's choice of move, and the hall that seats players
+and queues their notices. They stop at a player's outbox, before a notice is put into words and sent.
+Those about the hall are about calls that return, so they don't rule out a panic there.
 
 **The yarn**
 - Garments, waste and ball always add up to the original length, with every stitch in its original
@@ -75,8 +95,9 @@ return, so they don't rule out a panic.
   table above for just the stripes whose two rows are knitted and match, and its bonus just when all
   of them do. Your total, on either board and in the outcome, is the sum over your own patterns.
 - When the ends meet, the higher total wins, and a tie goes to the center.
-- If you resign or leave the hall, or time is called on your turn, your rival is told that they've
-  won. Noticing a hang-up, and not counting one during a shutdown, are only tested.
+- If you resign or leave the hall, or time is called on your turn, a rival who's a person is told
+  that they've won. Unless you've left, you're told that you've lost.
+  Noticing a hang-up, and not counting one during a shutdown, are only tested.
 - Each turn's deadline is five minutes after it begins, and no `look` or `play` moves it. The hall
   won't call time unless it's told that the deadline has come. Watching the clock is only tested.
 
@@ -89,6 +110,21 @@ return, so they don't rule out a panic.
   own board and any outcome. After a refusal, your rival is told nothing.
 - Each knitter's patterns come from a separate draw. That the draws are random is only tested.
 
+**The computer**
+- `solo` seats you at the end and the level that you asked for, and it's then your turn. It changes no
+  other player and no other duel. The rules above hold in your duel as in any other.
+- Given its board, the computer always comes up with a move, without a panic, and the duel accepts it.
+  Easy's is the one described above. How well hard plays, and how fast, is only tested.
+- When your move is played and doesn't end the duel, the computer makes exactly one before anything
+  else can happen. You're told of just those two moves and any ending. A refused move or a `look`
+  gives it no turn.
+- It starts out knowing only its level and its end. Each move, and all that it remembers, follow from
+  what it knew and from its own board, with no clock and no dice. That hard assumes no more of the
+  yarn than `rules` says isn't proved.
+- The computer is kept only inside its duel, and no duel is kept once its players have gone.
+- The line about someone waiting comes just after a solo duel's verdict, and just when someone is
+  waiting on a plain `play`.
+
 ## What's only tested
 
 Everything around those rules: reading commands, the shape of the deal, the timers, shutting down,
@@ -96,13 +132,16 @@ putting notices into words, marking where each stitch went, and sending each out
 connection.
 
 - Whole duels, both random and careful, are played on a simulated network and replayed in a plain
-  model.
+  model. So are solo duels, at both levels and from both ends.
 - For secrecy on the wire, the same lines are typed in pairs of deals that differ in one random
   draw. Each player has to hear the very same bytes, until the rules let them see a difference. How
   long a reply takes isn't compared.
+- In such pairs of deals, the computer has to make the same moves until it's shown a difference.
+- Hard has to win 800 of 1,000 duels against easy, and to gamble and unravel at times.
 - Generated runs of requests from four players check that the hall doesn't panic or pile up notices.
-- A script plays a hundred duels of about the greatest length at once on the built server. Another
-  fills it with clients who never read, and checks that the duels beside them go on.
+- A script plays a hundred duels of about the greatest length at once on the built server, and then a
+  hundred against hard beside a duel between people. Another fills it with clients who never read, and
+  checks that the duels beside them go on.
 
 ## What's checked as it runs
 
