@@ -1,7 +1,11 @@
 # Notes
 
 ## Open questions about the spec
-None.
+- Should a remark to a rival who has stopped reading be refused? The ticket passes on every remark, but
+  a flood of them would then back up the rival's connection and cut them off, against rule 7. For now
+  it's refused, as described under Other rules.
+- Should there be a limit on how fast a player talks, or a way to mute them? The ticket gives neither,
+  so a rival can scroll your board off the screen. Your commands still work meanwhile.
 
 ## Rules that must always hold
 1. No yarn appears or vanishes. Garments, waste and ball add up to the original length, and the
@@ -21,6 +25,8 @@ None.
    every solo duel ends.
 10. Every rule of a duel between people holds in my solo duel. It changes nobody else's duel or wait,
     and nobody else can change it.
+11. Only my present rival hears my remarks, just as I typed them, and in order with my moves.
+12. A remark changes neither board, nor whose turn it is, nor the clock.
 
 ## Other rules
 - Work unravels newest first, and waste comes back along with rows, so a player may scout ahead.
@@ -31,7 +37,7 @@ None.
 - `solo` takes a level and then an end, and either may be left out. In any duel it's refused as `play`
   is. A player who was waiting stops waiting. `play solo` just waits on that word.
 - The computer moves within a tenth of a second, and before the player's next line is acted on. A
-  refused move or a `look` gives it no turn, and it never resigns.
+  refused move, a `look` or a remark gives it no turn, and it never resigns.
 - The computer takes no connection's place, `play` never pairs anyone with it, and nothing of it is
   kept once its duel is over.
 - Hard has to win at least 800 of 1,000 drawn duels against easy, half from each end. At times it
@@ -39,7 +45,15 @@ None.
 - When a solo duel ends, however it does, a line after the verdict says if someone is waiting on a
   plain `play`. Those who wait on a word are never mentioned.
 - The welcome, `help` and the waiting line mention `solo`.
-- Commands and words ignore the case of ASCII letters. Blank lines are ignored.
+- Commands and words ignore the case of ASCII letters, though a remark keeps its own. Blank lines are
+  ignored.
+- `say` gets the hint, in a duel or out of one, if its text is empty, isn't UTF-8 or has a control
+  character. Those are U+0000 to U+001F and U+007F to U+009F, so a tab inside a remark is one.
+- Any other remark gets "You aren't in a duel" from the lobby or the waiting list, and "The computer
+  doesn't chat." in a solo duel.
+- A remark is refused while the rival has fallen behind: when a quarter of their socket's send buffer
+  is in use, or 16 notices are queued for them. The rest of the buffer is kept for the duel itself.
+- A remark that isn't passed on gets one line in place of `You say`, and the rival never hears it.
 - A line that isn't a command, or is over 256 bytes, gets a hint. It doesn't close the connection,
   since a typing slip would then lose the duel. A player who is partway through a line, however
   long, still gets their notices.
