@@ -7,6 +7,7 @@ pub type Command =
   | play(word: Text)  // The word is empty if any rival will do.
   | solo(Level, End)  // The end is the player's.
   | move(Move)
+  | say(remark: Text)
   | look
   | resign
   | color(is_on: Bool)
@@ -14,9 +15,12 @@ pub type Command =
   | help
   | quit
 
-// Returns none if the line isn't a command. Case and extra spaces don't matter.
+const blanks = ascii_set(" \t")
+
+// Returns none if the line isn't a command. Case and extra spaces matter only inside a remark.
 pub fn parse(line: [u8]) -> Command? {
-  text = (try line.utf8()).lower_ascii()
+  typed = try line.utf8()
+  text = typed.lower_ascii()
   match text.words().list() {
     ["play"] => :play("")
     ["play", word] => :play(word)
@@ -28,6 +32,7 @@ pub fn parse(line: [u8]) -> Command? {
     ["wind", stitches] => :move(:wind(try stitches.to_int()))
     ["unravel"] => :move(:unravel(1))
     ["unravel", pieces] => :move(:unravel(try pieces.to_int()))
+    ["say", ..] => :say(try parse_remark(typed.trim_start()["say".size..]))
     ["look"] => :look
     ["resign"] => :resign
     ["color", "on"] => :color(true)
@@ -37,6 +42,13 @@ pub fn parse(line: [u8]) -> Command? {
     ["quit"] => :quit
     else => none
   }
+}
+
+// A control character could let a remark pass for the server's own line, or work the rival's
+// terminal.
+fn parse_remark(rest: Str) -> Text? {
+  remark = rest.trim_chars(blanks)
+  if remark.is_empty() or remark.has_controls() { none } else { remark }
 }
 
 expect parse("  PLAY  Wool ") == :play("wool")
@@ -57,3 +69,10 @@ expect parse("wind 4") == :move(:wind(4))
 expect parse("wind 99999999999999999999") is none
 expect parse("unravel") == :move(:unravel(1))
 expect parse("unravel 3") == :move(:unravel(3))
+expect parse("\tSay\t Très  BIEN \t") == :say("Très  BIEN")
+expect parse("say say") == :say("say")
+expect parse("say \t ") is none
+expect parse("sayhello") is none
+expect parse("say a\tb") is none
+expect parse("say hello\r") is none
+expect parse("say\rhello") is none

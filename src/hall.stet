@@ -24,11 +24,14 @@ pub type Notice =
   | you_moved(Move, View)
   | rival_moved(Move, View)
   | looked(View)
+  | you_said(remark: Text)
+  | rival_said(remark: Text)
   | ended(End, Ending, Outcome)
   | someone_is_waiting
   | refused(Refusal)
   | not_in_a_duel
   | already_in_a_duel
+  | computer_does_not_chat
 
 type Place = lobby | waiting(word: Text) | seated(MatchId, End)
 
@@ -634,6 +637,21 @@ pub fn Hall.look(edit self, edit tx: Tx, id: PlayerId) {
   @tell(edit tx, id, notice)
 }
 
+// Passes a remark to the player's rival. It joins the same outbox as their moves, so it keeps its
+// place among them.
+pub fn Hall.say(edit self, edit tx: Tx, id: PlayerId, remark: Str) {
+  if not @is_seated(id) { return @tell(edit tx, id, :not_in_a_duel) }
+  rival = @rival_of(id) else return @tell(edit tx, id, :computer_does_not_chat)
+  @tell(edit tx, rival, :rival_said(remark))
+  @tell(edit tx, id, :you_said(remark))
+}
+
+// Returns none unless the player is in a duel with a person.
+fn Hall.rival_of(self, id: PlayerId) -> PlayerId? {
+  :seated(match_id, end) = @players.at(id).place else return none
+  @matches.at(match_id).player(yarn.other(end))
+}
+
 pub fn Hall.resign(edit self, edit tx: Tx, id: PlayerId) {
   claim if (old @players).get(id)?.place is some(:seated(match_id, end)) {
     has_forfeited(old self, self, match_id, end, :resigned)
@@ -797,6 +815,7 @@ spec fn may_hear(hall: Hall, id: PlayerId, notice: Notice) -> Bool {
       seat is some(Seat { duel: game, end }) and view == game.view(end)
     :ended(told_end, _, outcome) =>
       seat is some(Seat { duel: game, end }) and told_end == end and game.outcome() == outcome
+    :you_said(_) | :rival_said(_) | :computer_does_not_chat => true
     :waiting | :someone_is_waiting | :refused(_) | :not_in_a_duel | :already_in_a_duel => true
   }
 }

@@ -542,7 +542,7 @@ fn check_exchange(edit model: Model, exchange: Exchange, stripes: [List<Text>]) 
 // What's typed in a duel that stops just short of its end: careful moves, so that stripes score,
 // among random ones, refused ones and every command that doesn't end it.
 fn script_for(take model: Model, seed: Int) -> List<(Int, Text)> {
-  others = ["look", "color on", "color off", "rules", "help", "play", "purl"]
+  others = ["look", "color on", "color off", "rules", "help", "play", "purl", "say Hi"]
   var rng = random.new(seed), script = List<(Int, Text)>()
   loop {
     if rng.below(6) == 0 { script.push((rng.below(2), others[rng.below(others.size)])) }
@@ -902,5 +902,119 @@ test "a hundred solo duels all end, and two people beside them hear only their o
     expect Set.of(solos.map(strand_in)).size == 100
     expect solos.all(heard => heard.ends_with(verdict_end))
     expect send("cat", "look\n") == waiting
+  })
+}
+
+const not_a_command = "That isn't a command. Type `help` for the list.\n"
+
+// What Ann and Bob hear when one of them makes this remark.
+fn passed_on(player: Int, remark: Str) -> List<Text> {
+  heard: List<Text> = ["You say: {remark}\n", "Your rival says: {remark}\n"]
+  if player == 0 { heard } else { heard.reversed() }
+}
+
+test "a remark reaches only the rival, and changes neither board nor the turn" with scenarios {
+  player = each(0, 1)
+  with_server(() => {
+    start_duel()
+    for name in ["cat", "dan"] { _ = send(name, "play\n") }
+    expect receive("cat").contains(paired)
+    boards = ["ann", "bob"].map(name => send(name, "look\n"))
+    expect boards[0].contains(" 180 stitches") and boards[0].ends_with(your_turn)
+
+    expect type_line(player, "say Good luck!").heard == passed_on(player, "Good luck!")
+    expect receive("cat") == "" and receive("dan") == ""
+    expect ["ann", "bob"].map(name => send(name, "look\n")) == boards
+    expect send("ann", "help\n").contains("\nsay TEXT ")
+  })
+}
+
+test "remarks keep their place among a player's moves" with scenarios {
+  with_server(() => {
+    start_duel()
+    heard = type_line(0, "say one\nsay two\nwind 2\nsay three").heard
+    board = send("bob", "look\n")
+    expect board.contains(" 178 stitches")
+    expect heard[1]
+      == "Your rival says: one\nYour rival says: two\n"
+        + "\nYour rival winds off 2 stitches.\n{board}Your rival says: three\n"
+    expect heard[0].starts_with("You say: one\nYou say: two\nYou wind off 2 stitches.\n")
+    expect heard[0].ends_with("It's your rival's turn.\nYou say: three\n")
+  })
+}
+
+test "a remark is passed on as it was typed, and never carried out" with scenarios {
+  with_server(() => {
+    start_duel()
+    expect type_line(0, "  SAY   Très  BIEN  ").heard == passed_on(0, "Très  BIEN")
+    for remark in ["resign", "wind 1", "quit", "GET / HTTP/1.1", "🧶".repeat(63)] {
+      expect type_line(0, "say {remark}\r").heard == passed_on(0, remark)
+    }
+
+    expect send("ann", "look\n").ends_with(your_turn)
+  })
+}
+
+test "a remark that's empty, too long or not plain text gets the hint" with scenarios {
+  with_server(() => {
+    start_duel()
+    connect(["cat"])
+    lines: List<Text> =
+      ["say", "say a\u{1b}[2Jb", "say a\rb"] + [253, 300].map(size => "say {"x".repeat(size)}")
+    for line in lines {
+      expect type_line(0, line).heard == [not_a_command, ""]
+      expect send("cat", "{line}\n") == not_a_command
+    }
+
+    expect write_bytes("ann", concat(["say a", [0xff], "b\n"]), 1s).bytes() == not_a_command
+    expect receive("bob") == ""
+  })
+}
+
+test "a remark outside a duel goes nowhere, and isn't kept for the next rival" with scenarios {
+  with_server(() => {
+    connect(["ann", "bob"])
+    expect send("ann", "say hello\n") == not_in_a_duel
+    expect send("ann", "play wool\nsay hello\nlook\n") == waiting + not_in_a_duel + waiting
+    heard = type_line(1, "play wool").heard
+    expect heard.all(text => text.contains(paired) and not text.contains("hello"))
+  })
+}
+
+test "a remark goes to the present rival, and not to an earlier one" with scenarios {
+  with_server(() => {
+    start_duel()
+    connect(["cat"])
+    expect send("cat", "play wool\n") == waiting
+    heard = type_line(0, "say bye\nresign\nsay lost\nplay wool\nsay hello").heard[1]
+    expect heard.starts_with("Your rival says: bye\n") and heard.ends_with(verdict_end)
+    news = receive("cat")
+    expect news.count("says:") == 1 and news.ends_with("Your rival says: hello\n")
+  })
+}
+
+test "the computer doesn't chat, and a remark gives it no turn" with scenarios {
+  with_server(() => {
+    connect(["ann"])
+    opening = send("ann", "solo\n")
+    expect send("ann", "say hello\n") == "The computer doesn't chat.\n"
+    board = send("ann", "look\n")
+    expect opening.ends_with(board) and board.contains(" 180 stitches")
+    expect board.ends_with(your_turn)
+  })
+}
+
+test "talking buys no time, and stops when time is called" with scenarios {
+  with_server(() => {
+    start_duel()
+    wait(4m)
+    expect type_line(0, "say thinking").heard == passed_on(0, "thinking")
+    expect type_line(1, "say take your time").heard == passed_on(1, "take your time")
+    wait(55s)
+    expect receive("ann") == ""
+    wait(5s)
+    expect receive("ann").starts_with("\nYou are out of time.")
+    expect receive("bob").starts_with("\nYour rival is out of time.")
+    expect type_line(0, "say oops").heard == [not_in_a_duel, ""]
   })
 }

@@ -21,6 +21,7 @@ pub const help = """
   knit GARMENT   knit the next row of your mitten, hat or scarf
   wind N         wind off N stitches as waste
   unravel [N]    put your newest piece, or N of them, back on the ball
+  say TEXT       pass a remark to your rival
   look           show your board again
   resign         give up this duel
   color on|off   show the yarn in color, if your terminal can
@@ -75,11 +76,14 @@ pub fn notice_text(ink: Ink, notice: Notice) -> Text {
     :you_moved(move, view) => "{own_move_text(move)}\n{result_text(ink, move, view)}"
     :rival_moved(move, view) => "\n{rival_move_text(move)}\n{turn_text(ink, view)}"
     :looked(view) => turn_text(ink, view)
+    :you_said(remark) => "You say: {remark}\n"
+    :rival_said(remark) => "Your rival says: {remark}\n"
     :ended(end, ending, outcome) => outcome_text(ink, end, ending, outcome)
     :someone_is_waiting => "Someone is waiting for a rival. Type `play` to meet them.\n"
     :refused(reason) => "{refusal_text(reason)}\n"
     :not_in_a_duel => "You aren't in a duel. Type `play` to find one.\n"
     :already_in_a_duel => "Finish this duel first, or `resign`.\n"
+    :computer_does_not_chat => "The computer doesn't chat.\n"
   }
 }
 

@@ -52,6 +52,8 @@ pub fn handle_connection(edit connection: listener.Connection) {
       some(:solo(level, end)) =>
         shared_state.change(Shared, (state, tx) => state.solo(edit tx, id, level, end))
       some(:move(move)) => shared_state.change(Shared, (state, tx) => state.move(edit tx, id, move))
+      some(:say(remark)) =>
+        shared_state.change(Shared, (state, tx) => state.say(edit tx, id, remark))
       some(:look) => shared_state.change(Shared, (state, tx) => state.look(edit tx, id))
       some(:resign) => shared_state.change(Shared, (state, tx) => state.resign(edit tx, id))
       some(:color(is_on)) => {
