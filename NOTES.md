@@ -51,8 +51,9 @@
   character. Those are U+0000 to U+001F and U+007F to U+009F, so a tab inside a remark is one.
 - Any other remark gets "You aren't in a duel" from the lobby or the waiting list, and "The computer
   doesn't chat." in a solo duel.
-- A remark is refused while the rival has fallen behind: when a quarter of their socket's send buffer
-  is in use, or 16 notices are queued for them. The rest of the buffer is kept for the duel itself.
+- A remark is refused while the rival has fallen behind: when half of what their socket holds is in use,
+  which on Linux is 128 KB at most, or 16 notices are queued for them. The other half is kept for the
+  duel itself. It's refused during a shutdown too, with the same line.
 - A remark that isn't passed on gets one line in place of `You say`, and the rival never hears it.
 - A line that isn't a command, or is over 256 bytes, gets a hint. It doesn't close the connection,
   since a typing slip would then lose the duel. A player who is partway through a line, however

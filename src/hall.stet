@@ -8,6 +8,7 @@ import ./duel { Duel, Move, Outcome, Refusal, View, has_yarn_to_spare }
 import ./yarn { End }
 
 pub const minutes_per_turn = 5
+const max_queued = 16  // No remark joins an outbox that has this many notices.
 const notice_added = tasks.Notify.new()
 
 pub shared port Shared = SharedState<Hall>
@@ -32,11 +33,13 @@ pub type Notice =
   | not_in_a_duel
   | already_in_a_duel
   | computer_does_not_chat
+  | not_passed_on
 
 type Place = lobby | waiting(word: Text) | seated(MatchId, End)
 
-// An outbox needs no limit. Its connection empties it before each command, and a rival can only
-// add one move, the ending and a line after it before this player has to act.
+// Only remarks need a limit, since a whole outbox has to fit in its connection's memory. That
+// empties it before each command, and otherwise a rival can only add one move, the ending and a
+// line after it before this player has to act.
 data Player { place: Place = :lobby, outbox: List<Notice> = [] }
 
 // A computer lives in its match, so it has no id or outbox, and it goes when the match does.
@@ -638,18 +641,23 @@ pub fn Hall.look(edit self, edit tx: Tx, id: PlayerId) {
 }
 
 // Passes a remark to the player's rival. It joins the same outbox as their moves, so it keeps its
-// place among them.
-pub fn Hall.say(edit self, edit tx: Tx, id: PlayerId, remark: Str) {
+// place among them. `is_listening` says whether the rival's connection can take it.
+pub fn Hall.say(edit self, edit tx: Tx, id: PlayerId, remark: Str, is_listening: Bool) {
   if not @is_seated(id) { return @tell(edit tx, id, :not_in_a_duel) }
   rival = @rival_of(id) else return @tell(edit tx, id, :computer_does_not_chat)
+  if not is_listening or @is_rival_backed_up(id) { return @tell(edit tx, id, :not_passed_on) }
   @tell(edit tx, rival, :rival_said(remark))
   @tell(edit tx, id, :you_said(remark))
 }
 
 // Returns none unless the player is in a duel with a person.
-fn Hall.rival_of(self, id: PlayerId) -> PlayerId? {
+pub fn Hall.rival_of(self, id: PlayerId) -> PlayerId? {
   :seated(match_id, end) = @players.at(id).place else return none
   @matches.at(match_id).player(yarn.other(end))
+}
+
+pub fn Hall.is_rival_backed_up(self, id: PlayerId) -> Bool {
+  @rival_of(id) is some(rival) and @players.at(rival).outbox.size >= max_queued
 }
 
 pub fn Hall.resign(edit self, edit tx: Tx, id: PlayerId) {
@@ -815,7 +823,7 @@ spec fn may_hear(hall: Hall, id: PlayerId, notice: Notice) -> Bool {
       seat is some(Seat { duel: game, end }) and view == game.view(end)
     :ended(told_end, _, outcome) =>
       seat is some(Seat { duel: game, end }) and told_end == end and game.outcome() == outcome
-    :you_said(_) | :rival_said(_) | :computer_does_not_chat => true
+    :you_said(_) | :rival_said(_) | :computer_does_not_chat | :not_passed_on => true
     :waiting | :someone_is_waiting | :refused(_) | :not_in_a_duel | :already_in_a_duel => true
   }
 }

@@ -47,6 +47,21 @@ test "nothing is kept of a solo duel once its player has hung up" {
   expect hall.players.is_empty() and hall.matches.is_empty() and hall.waiting.is_empty()
 }
 
+test "remarks don't pile up for a player who takes no notices, and never crowd out a move" {
+  var hall = Hall {}, tx = Tx.for_test()
+  (ann, bob, _) = hall.pair_two(edit tx)
+  for number in 0..100 {
+    hall.say(edit tx, ann, "{number}", is_listening: true)
+    reply: Notice = if number < 16 { :you_said("{number}") } else { :not_passed_on }
+    expect hall.take_notices(ann) == [reply]
+  }
+
+  hall.move(edit tx, ann, :wind(1))
+  heard = hall.take_notices(bob)
+  expect heard[..16] == List.filled_by(16, number => Notice.rival_said("{number}"))
+  expect heard[16..] is [:rival_moved(_, _)]
+}
+
 type Chair = Int where 0 <= it <= 3
 
 type Step =
@@ -54,6 +69,7 @@ type Step =
   | solo(Level, End)
   | move(Move)
   | race(turns: u8)  // Everyone winds off all that they can, so that some duels reach their end.
+  | say(times: u8, is_listening: Bool)
   | look
   | resign
   | reconnect
@@ -71,6 +87,10 @@ fn Hall.take_step(edit self, edit tx: Tx, edit ids: [PlayerId], chair: Chair, st
       for racer in 0..4 {
         for length in [6, 1] { @take_step(edit tx, edit ids, racer, :move(:wind(length))) }
       }
+    }
+    :say(times, is_listening) => for _ in 0..times % 20 {
+      _ = @take_notices(id)
+      @say(edit tx, id, "hello", is_listening)
     }
     :look => @look(edit tx, id)
     :resign => @resign(edit tx, id)
@@ -99,7 +119,11 @@ test "whatever four players do, the hall doesn't panic or pile anything up" (
 
     // The most is waiting, the start, the rival's move and the ending. Against the computer, it's
     // the start or the player's own move, the computer's, the ending and that someone is waiting.
-    expect not hall.players.any((_, player) => player.outbox.size > 4)
+    // Remarks are on top of those.
+    expect not hall.players.any((_, player) => {
+      remarks = player.outbox.count(notice => notice is :rival_said(_))
+      remarks > 16 or player.outbox.size - remarks > 4
+    })
   }
 
   for id in ids { hall.leave(edit tx, id) }

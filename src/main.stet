@@ -6,6 +6,7 @@ import cli
 import net
 import tasks
 import server/listener
+import ./backlog { Watched }
 import ./hall { Shared }
 import ./talk
 
@@ -16,7 +17,7 @@ data Options is cli.Cli {
 // The exit code is 2 for a bad option, and 1 for any other failure.
 fn main() {
   Options { listen: address } = cli.read<Options>("knitters")
-  with Shared = hall.new() {
+  with Shared = hall.new(), Watched = backlog.new() {
     has_listened = listener.serve(
       address.host,
       address.port,

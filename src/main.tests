@@ -1,5 +1,6 @@
 // These tests run the real main on a simulated network and clock, so a wait takes no time and a
 // race can be repeated.
+import net
 import random
 import tasks
 import server/scenarios { checkpoint, close, send_sigterm, wait, write_bytes, write_bytes_until }
@@ -1016,5 +1017,97 @@ test "talking buys no time, and stops when time is called" with scenarios {
     expect receive("ann").starts_with("\nYou are out of time.")
     expect receive("bob").starts_with("\nYour rival is out of time.")
     expect type_line(0, "say oops").heard == [not_in_a_duel, ""]
+  })
+}
+
+const not_passed_on = "Your rival isn't listening just now, so that wasn't passed on.\n"
+
+// Each is as long as a line allows, and no two are the same.
+fn long_remarks(count: Size) -> List<Text> { List.filled_by(count, i => "{i}".pad_end(252, '.')) }
+
+// Sends the remarks all at once, and returns what their sender hears.
+fn say_all(player: Str, remarks: [Text]) -> Text {
+  send(player, remarks.map(remark => "say {remark}\n").join(""))
+}
+
+// Bob says far more than a socket holds, while Ann reads nothing. Returns what she has to hear.
+fn flood_ann() -> Text {
+  var passed = "", refusals = 0
+  for remarks in long_remarks(600).chunks(100) {
+    replies = say_all("bob", remarks).lines()
+    expect replies.size == remarks.size
+    for at, remark in remarks {
+      if "{replies[at]}\n" == not_passed_on {
+        refusals += 1
+      } else {
+        expect replies[at] == "You say: {remark}"
+        passed.add("Your rival says: {remark}\n")
+      }
+    }
+  }
+
+  expect 0 < refusals < 500
+  passed
+}
+
+test "a flood of remarks can't cut off a player who has stepped away" with scenarios {
+  with_server(() => {
+    start_duel()
+    passed = flood_ann()
+    wait(4m)
+    expect send("bob", "say still there?\n") == not_passed_on
+    expect receive("ann") == passed
+    expect type_line(1, "say welcome back").heard == passed_on(1, "welcome back")
+    expect send("ann", "wind 1\n").starts_with("You wind off")
+  })
+}
+
+test "a flooded player can move and talk before they've read any of it" with scenarios {
+  with_server(() => {
+    ann = net.connect("127.0.0.1", 8090)  // `send` would read what's waiting for her.
+    _ = Net.write(ann, "play\n")
+    wait(1s)
+    expect send("bob", "play\n").contains("{paired} center.")
+    _ = flood_ann()
+    for _ in 0..15 {
+      _ = Net.write(ann, "wind 6\nsay hush\n")
+      wait(2m)
+      expect receive("bob").ends_with("{your_turn}Your rival says: hush\n")
+      expect send("bob", "say more\nwind 6\n").starts_with("{not_passed_on}You wind off")
+    }
+
+    expect send("bob", "look\n") == not_in_a_duel
+  })
+}
+
+test "players who both talk at once, and keep reading, each hear every remark" with scenarios {
+  with_server(() => {
+    start_duel()
+    names = ["ann", "bob"]
+    remarks = long_remarks(50)
+    heard = simulate(only: [], () => tasks.map(names, name => say_all(name, remarks)))
+    for at, name in names {
+      lines = (heard[at] + receive(name)).lines()
+      expect lines.size == 100
+      for prefix in ["You say: ", "Your rival says: "] {
+        expect lines.filter_map(line => line.strip_prefix(prefix)).join(" ") == remarks.join(" ")
+      }
+    }
+  })
+}
+
+test "a remark during a shutdown is refused, and not silently lost" with scenarios {
+  with_server(() => {
+    start_duel()
+    expect send("bob", "say by") == ""
+    _ = tasks.all(
+      () => send_sigterm(),
+      () => {
+        wait(300ms)
+        expect send("bob", "e\n") == not_passed_on + goodbye
+      },
+    )
+
+    expect receive("ann") == goodbye
   })
 }

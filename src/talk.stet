@@ -3,6 +3,7 @@ import net
 import shared_state
 import tasks
 import server/listener
+import ./backlog { Watched }
 import ./board { Ink }
 import ./command
 import ./hall { PlayerId, Shared }
@@ -27,6 +28,8 @@ expect options.limits.memory <= options.memory_per_connection
 unique type Guest { id: PlayerId } cleanup leave(id)
 
 fn leave(id: PlayerId) {
+  Watched.remove(id)
+
   // A shutdown sends players away one by one, which mustn't give the duel to whoever goes last.
   if listener.is_draining() { return }
   shared_state.change(Shared, (state, tx) => state.leave(edit tx, id))
@@ -35,6 +38,7 @@ fn leave(id: PlayerId) {
 pub fn handle_connection(edit connection: listener.Connection) {
   guest = Guest { id: shared_state.change(Shared, (state, _) => state.enter()) }
   id = guest.id
+  Watched.add(id, connection.socket)
   var ink = Ink.plain, is_in_long_line = false
   connection.send(screen.welcome)
   loop {
@@ -52,8 +56,7 @@ pub fn handle_connection(edit connection: listener.Connection) {
       some(:solo(level, end)) =>
         shared_state.change(Shared, (state, tx) => state.solo(edit tx, id, level, end))
       some(:move(move)) => shared_state.change(Shared, (state, tx) => state.move(edit tx, id, move))
-      some(:say(remark)) =>
-        shared_state.change(Shared, (state, tx) => state.say(edit tx, id, remark))
+      some(:say(remark)) => say(id, remark)
       some(:look) => shared_state.change(Shared, (state, tx) => state.look(edit tx, id))
       some(:resign) => shared_state.change(Shared, (state, tx) => state.resign(edit tx, id))
       some(:color(is_on)) => {
@@ -66,6 +69,25 @@ pub fn handle_connection(edit connection: listener.Connection) {
       none => connection.send(screen.not_a_command)
     }
   }
+}
+
+fn say(id: PlayerId, remark: Str) {
+  // In a burst, a rival who keeps up may still need a moment to empty their outbox.
+  for _ in 0..100 {
+    is_backed_up = shared_state.read(Shared, state => state.is_rival_backed_up(id))
+    if not is_backed_up or not is_rival_listening(id) { break }
+    _ = tasks.sleep(1ms)
+  }
+
+  // Nothing waits between these, so the rival who's checked is the one who gets the remark.
+  is_listening = is_rival_listening(id)
+  shared_state.change(Shared, (state, tx) => state.say(edit tx, id, remark, is_listening))
+}
+
+// Once a shutdown has begun, an idle connection is sent nothing but its goodbye.
+fn is_rival_listening(id: PlayerId) -> Bool {
+  rival = shared_state.read(Shared, state => state.rival_of(id)) else return false
+  not listener.is_draining() and backlog.has_room(rival)
 }
 
 // Returns none if a notice comes first, or if the line was too long to be a command.

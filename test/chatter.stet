@@ -1,0 +1,85 @@
+// Floods players with the longest remarks on real sockets, whose buffers aren't like a
+// simulation's. The built server's path is in PROGRAM, and a free port in PORT.
+import exec
+import net
+import settings
+import tasks
+import server/listener { Connection }
+
+const duel_count = 10
+const batch_size = 100
+const batch_count = 40  // about 1 MB of remarks, which is more than a socket holds
+
+fn main() {
+  program = Env.get("PROGRAM") else panic("PROGRAM isn't set")
+  port = settings.port("PORT") else panic("PORT isn't set")
+  command = exec.any_program(program, ["--listen", "127.0.0.1:{port}"])
+  :started(server) = exec.start(command, exec.Start { output: :pipe, error: :inherit })
+    else panic("the server didn't start")
+  if Exec.stream(server, :output)?.next() is none { panic("the server didn't start") }
+
+  _ = tasks.map_index(duel_count, number => play_flooded_duel(port, "table-{number}"))
+
+  if exec.stop(server, :term, 10s) is not :exited(0) { panic("the server didn't stop cleanly") }
+}
+
+// Reads up to the next line that has `text`.
+fn wait_for(edit player: Connection, text: Str) {
+  while not player.read_line(1024).contains(text) {}
+}
+
+// Ann reads nothing until the duel is over. She has to be able to play it all the same, and then to
+// hear just the remarks that Bob was told he'd made.
+fn play_flooded_duel(port: net.Port, word: Str) {
+  first = net.connect("127.0.0.1", port)
+  second = net.connect("127.0.0.1", port)
+  var ann = listener.wrap_outgoing(first.id(), 30s), bob = listener.wrap_outgoing(second.id(), 30s)
+  ann.send("play {word}\n")
+  wait_for(edit ann, "Waiting for a rival")
+  bob.send("play {word}\n")
+  wait_for(edit bob, "It's your rival's turn.")
+
+  passed = flood(edit bob)
+  if not (batch_size <= passed.size < batch_size * batch_count) {
+    panic("{passed.size} remarks were passed on")
+  }
+
+  for _ in 0..15 {
+    ann.send("wind 6\n")
+    ann.flush()
+    wait_for(edit bob, "Your turn")
+    bob.send("wind 6\n")
+    bob.flush()
+  }
+
+  wait_for(edit bob, "The ends meet!")
+  var heard = List<Text>()
+  loop {
+    line = ann.read_line(1024).utf8_lossy()
+    if line.contains("The ends meet!") { break }
+    if line.strip_prefix("Your rival says: ") is some(remark) { heard.push(remark) }
+  }
+
+  if heard != passed {
+    panic("{passed.size} remarks were passed on, and {heard.size} were heard")
+  }
+}
+
+// Returns the remarks that were passed on.
+fn flood(edit player: Connection) -> List<Text> {
+  var passed = List<Text>()
+  for batch in 0..batch_count {
+    remarks = List.filled_by(batch_size, i => "{batch}-{i}".pad_end(252, '.'))
+    player.send(remarks.map(remark => "say {remark}\n").join(""))
+    for remark in remarks {
+      reply = player.read_line(1024).utf8_lossy()
+      if reply == "You say: {remark}" {
+        passed.push(remark)
+      } else if not reply.ends_with("so that wasn't passed on.") {
+        panic("a remark got this reply: {reply}")
+      }
+    }
+  }
+
+  passed
+}
