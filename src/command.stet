@@ -19,6 +19,8 @@ const blanks = ascii_set(" \t")
 
 // Returns none if the line isn't a command. Case and extra spaces matter only inside a remark.
 pub fn parse(line: [u8]) -> Command? {
+  claim if result is some(:say(remark)) { not remark.is_empty() and not remark.has_controls() }
+
   typed = try line.utf8()
   text = typed.lower_ascii()
   match text.words().list() {

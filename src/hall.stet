@@ -643,6 +643,36 @@ pub fn Hall.look(edit self, edit tx: Tx, id: PlayerId) {
 // Passes a remark to the player's rival. It joins the same outbox as their moves, so it keeps its
 // place among them. `is_listening` says whether the rival's connection can take it.
 pub fn Hall.say(edit self, edit tx: Tx, id: PlayerId, remark: Str, is_listening: Bool) {
+  // No board, turn or clock changes, and nobody gains or loses a seat or a place in line.
+  claim keeps_duels(old self, self)
+  claim every anyone: PlayerId {
+    @players.get(anyone)?.place == (old @players).get(anyone)?.place
+  }
+
+  // Nobody overhears it from outside the player's duel.
+  claim every other: PlayerId {
+    if other != id and outbox_of(self, other) != outbox_of(old self, other) {
+      @players.get(id)?.place is some(:seated(match_id, end))
+        and @players.get(other)?.place == :seated(match_id, yarn.other(end))
+    }
+  }
+
+  // Either both are told the remark, after all that they've been told so far, or the sender alone
+  // is told why not.
+  claim if not (old self).is_seated(id) { only_tells(old self, self, id, :not_in_a_duel) }
+  claim if (old @players).get(id)?.place is some(:seated(match_id, end))
+      and (old @matches).get(match_id) is some(game) {
+    match game.knitter(yarn.other(end)) {
+      :computer(_) => only_tells(old self, self, id, :computer_does_not_chat)
+      :person(rival) => if is_listening and outbox_of(old self, rival).size < 16 {
+        was_told(old self, self, id, [:you_said(remark)])
+          and was_told(old self, self, rival, [:rival_said(remark)])
+      } else {
+        only_tells(old self, self, id, :not_passed_on)
+      }
+    }
+  }
+
   if not @is_seated(id) { return @tell(edit tx, id, :not_in_a_duel) }
   rival = @rival_of(id) else return @tell(edit tx, id, :computer_does_not_chat)
   if not is_listening or @is_rival_backed_up(id) { return @tell(edit tx, id, :not_passed_on) }
@@ -813,7 +843,8 @@ pub fn Hall.is_seated(self, id: PlayerId) -> Bool { @players.at(id).place is :se
 pub fn doorbell(id: PlayerId) -> tasks.Notify { notice_added.derive(Int(id)) }
 
 // A board has to be the present one of the player's own end, in their own duel. An outcome has to
-// be that duel's, which has none until it's over. The other notices hold no yarn and no patterns.
+// be that duel's, which has none until it's over. A remark is heard only in a duel. The other
+// notices hold no yarn and no patterns.
 spec fn may_hear(hall: Hall, id: PlayerId, notice: Notice) -> Bool {
   seat = seat_of(hall, id)
   match notice {
@@ -823,7 +854,8 @@ spec fn may_hear(hall: Hall, id: PlayerId, notice: Notice) -> Bool {
       seat is some(Seat { duel: game, end }) and view == game.view(end)
     :ended(told_end, _, outcome) =>
       seat is some(Seat { duel: game, end }) and told_end == end and game.outcome() == outcome
-    :you_said(_) | :rival_said(_) | :computer_does_not_chat | :not_passed_on => true
+    :you_said(_) | :rival_said(_) => seat is not none
+    :computer_does_not_chat | :not_passed_on => true
     :waiting | :someone_is_waiting | :refused(_) | :not_in_a_duel | :already_in_a_duel => true
   }
 }
