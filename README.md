@@ -44,6 +44,17 @@ gamble. This one was lost on its last stitch, which shows in lower case:
 When the ends meet, the whole strand is laid out and the higher score wins. A tie goes to the center.
 You forfeit if you resign, hang up or take more than five minutes over a turn.
 
+## Talking
+
+`say TEXT` passes a remark to your rival, on either turn. You hear `You say: TEXT`, and they hear
+`Your rival says: TEXT`. It's the rest of the line as you typed it, without the spaces and tabs at its
+ends, and may be any UTF-8 text that has no control character. The whole line has to fit in 256 bytes.
+Talking isn't a move and doesn't stop the clock. The computer doesn't chat.
+
+If your rival has fallen far behind in reading, or the server is shutting down, you're told "Your rival
+isn't listening just now, so that wasn't passed on." That keeps a flood of remarks from cutting them
+off. It relies on the system to report what a socket has yet to deliver, as Linux and macOS do.
+
 ## Playing the computer
 
 `solo [easy|hard] [outside|center]` starts a duel at once. The end is yours, and the defaults are easy
@@ -110,6 +121,15 @@ Those about the hall are about calls that return, so they don't rule out a panic
   own board and any outcome. After a refusal, your rival is told nothing.
 - Each knitter's patterns come from a separate draw. That the draws are random is only tested.
 
+**Remarks**
+- A remark changes no board, no turn and no clock, in any duel, and nobody's seat or wait.
+- Nobody but you and your present rival is told of it. You're both told the same text, after all that
+  you've been told so far, moves included. Or else you alone get one notice that says why not.
+- In a duel between people, the hall passes it on unless it's told that the rival isn't listening, or
+  they have 16 notices queued. Finding out whether they're listening is only tested.
+- A remark that's read from a line is never empty, and has no control character. That it's just what
+  you typed is only tested.
+
 **The computer**
 - `solo` seats you at the end and the level that you asked for, and it's then your turn. It changes no
   other player and no other duel. The rules above hold in your duel as in any other.
@@ -139,6 +159,9 @@ connection.
 - In such pairs of deals, the computer has to make the same moves until it's shown a difference.
 - Hard has to win 800 of 1,000 duels against easy, and to gamble and unravel at times.
 - Generated runs of requests from four players check that the hall doesn't panic or pile up notices.
+- A player who is flooded with remarks, and reads none, has to keep their connection and be able to
+  play the duel out, and then hears just those that were passed on. A script tries that on real sockets
+  too. Two players who talk at once, and keep reading, have to hear every remark.
 - A script plays a hundred duels of about the greatest length at once on the built server, and then a
   hundred against hard beside a duel between people. Another fills it with clients who never read, and
   checks that the duels beside them go on.
