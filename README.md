@@ -76,9 +76,12 @@ measured took 36 ms.
 
 ## What's proved
 
-The proofs cover the rules of a duel, the computer's choice of move, and the hall that seats players
-and queues their notices. They stop at a player's outbox, before a notice is put into words and sent.
-Those about the hall are about calls that return, so they don't rule out a panic there.
+The proofs cover the rules of a duel, the computer's choice of move, and the *hall*, which is the part
+of the server that pairs players and runs their duels. They don't rule out a panic in the hall.
+
+Below, you're "told" something once the hall has put a *notice* of it in your *outbox*. Putting that
+into words and sending it are only tested. So are reading your commands, and keeping other clients from
+cutting off your connection, which would forfeit your duel.
 
 **The yarn**
 - Garments, waste and ball always add up to the original length, with every stitch in its original
@@ -106,27 +109,29 @@ Those about the hall are about calls that return, so they don't rule out a panic
   table above for just the stripes whose two rows are knitted and match, and its bonus just when all
   of them do. Your total, on either board and in the outcome, is the sum over your own patterns.
 - When the ends meet, the higher total wins, and a tie goes to the center.
-- If you resign or leave the hall, or time is called on your turn, a rival who's a person is told
-  that they've won. Unless you've left, you're told that you've lost.
-  Noticing a hang-up, and not counting one during a shutdown, are only tested.
+- If you resign, leave or run out of time, a rival who's a person is told that they've won. Unless
+  you've left, you're told that you've lost. Noticing a hang-up, and not counting one during a
+  shutdown, are only tested.
 - Each turn's deadline is five minutes after it begins, and no `look` or `play` moves it. The hall
-  won't call time unless it's told that the deadline has come. Watching the clock is only tested.
+  calls time only when the time that it's given has reached the deadline. Watching the clock is only
+  tested.
 
 **Secrets**
-- Your board doesn't depend on the ball's colors beyond your next six stitches, or on your rival's
-  patterns and work, apart from their score. Whether your move is refused, and why, follows from
-  your board alone.
-- The hall's one function for telling you something gives you only your own board, in your own duel,
-  and an outcome only once that duel is over. After a move, both players are told just the move, their
-  own board and any outcome. After a refusal, your rival is told nothing.
+- Your board shows nothing of the ball's colors beyond your next six stitches. Of your rival's patterns
+  and work, it gives away only their score and how much yarn they've taken. Whether your move is
+  refused, and why, follows from your board alone.
+- After a move, both players are told just the move, their own board and any outcome. After a refusal,
+  your rival is told nothing.
+- You're shown only your own board, and an outcome only once your duel is over. That's proved of the
+  one function that adds notices to an outbox today, and not that every notice has to go through it.
 - Each knitter's patterns come from a separate draw. That the draws are random is only tested.
 
 **Remarks**
 - A remark changes no board, no turn and no clock, in any duel, and nobody's seat or wait.
-- Nobody but you and your present rival is told of it. You're both told the same text, after all that
-  you've been told so far, moves included. Or else you alone get one notice that says why not.
-- In a duel between people, the hall passes it on unless it's told that the rival isn't listening, or
-  they have 16 notices queued. Finding out whether they're listening is only tested.
+- If it's passed on, just you and your present rival are told, with the same text and in order with
+  your moves. If it isn't, you alone are told why not.
+- In a duel between people, it's passed on unless your rival was found not to be listening, or has 16
+  notices in their outbox. Finding out whether they're listening is only tested.
 - A remark that's read from a line is never empty, and has no control character. That it's just what
   you typed is only tested.
 
@@ -142,8 +147,8 @@ Those about the hall are about calls that return, so they don't rule out a panic
   what it knew and from its own board, with no clock and no dice. That hard assumes no more of the
   yarn than `rules` says isn't proved.
 - The computer is kept only inside its duel, and no duel is kept once its players have gone.
-- The line about someone waiting comes just after a solo duel's verdict, and just when someone is
-  waiting on a plain `play`.
+- A solo duel's verdict is followed by the line about someone waiting exactly when someone is waiting
+  on a plain `play`.
 
 ## What's only tested
 
