@@ -38,3 +38,48 @@ All of it was on the built server, over loopback.
 
 The 30-minute timeout, the cutoff after a minute of unread replies, and systems other than Linux
 weren't tried.
+
+## 2027-01-07, at 8dc35b8
+
+A second review, of what the one above left out. No bug was found. Its three points still stand, since
+the code is the same, and here are three smaller ones.
+
+### For the owner to decide
+1. **A crowd of busy solo clients slows everyone.** Open 1,000 connections that each send
+   `solo hard center` and `resign` a hundred times, all at once. Another player's `wind 1` against
+   hard was then answered in 120 to 670 ms, and a remark in a duel between people took 330 ms. With 3,000
+   connections the slowest answer took 2.1 s, and with 100 it took 43 ms. Nobody was cut off, but NOTES.md
+   says that the computer moves within a tenth of a second, and gives no limit on the crowd.
+2. **Silence before and during a duel counts toward the 30 minutes after it.** A typed `play` and then
+   nothing. B joined at 28:20, and resigned at 30:50. A was told "You win by forfeit! Type `play` for
+   another duel.", and in the same instant "You've been quiet for a long time. Goodbye." NOTES.md can be
+   read that way, or as giving a player 30 minutes from the duel's end.
+3. **A duel that ends during a shutdown has its verdict told to only one player.** With six stitches left,
+   the center had typed `wind` when SIGTERM came, and sent ` 6` half a second later. They were told that
+   they'd won, and their rival heard only the goodbye. README.md does say that sending notices is only
+   tested, and the window is four seconds at most.
+
+### What was tried
+All of it was on the built server, over loopback, and in real time.
+- 2,000 duels between people, with the same six connections changing partners, and color on for three.
+  Every reply to 131,554 lines was compared with a separate model, apart from its color codes: boards,
+  refusals, deep unravels, scores, 139 ties, 142 resignations, and the marks and three counts under the
+  strand. Every deal had the bands that `rules` describes.
+- The 30-minute timeout, for a player who was silent, waiting, partway through a short or a long line,
+  or back from a duel. One who was paired with ten seconds to spare stayed, even partway through a line.
+- The cutoff for unread replies, which came at 61 s and gave the rival the duel. A client that read 500
+  bytes a second stayed. So did players who were flooded with remarks and read nothing for 9.5 minutes.
+- 4,500 duels running out of time together, all called within a second. A server that was suspended
+  across a deadline counted the moves that had arrived meanwhile.
+- A duel in which one player had 168 pieces, and then moved, resigned or quit, while both typed up to
+  500 KB ahead with color on, on a 16 MB server.
+- Leaks: 100,000 connections, 90,000 solo duels, 900,000 words and 500,000 remarks left that server at 3 MB.
+- Full servers, by memory and by open files. A dueling player who was partway through a line kept their place.
+- Nine players asking for one word at once while three of them hung up, 300 times over. A client that
+  sent the server's own lines back to it.
+- Remarks with every Unicode character that isn't a control, and odd spaces around `say`. First lines that
+  resemble HTTP. Real requests, cut around the URL or sent a byte at a time, never got to play.
+- Bad options, IPv6, a port in use, SIGINT, and a restart on the same port.
+
+A client whose network vanishes without a hang-up, the limit on one Internet address, and systems other
+than Linux weren't tried.
