@@ -1111,3 +1111,37 @@ test "a remark during a shutdown is refused, and not silently lost" with scenari
     expect receive("ann") == goodbye
   })
 }
+
+const said_enough = "You've said enough for this turn, so that wasn't passed on.\n"
+
+test "each player has ten remarks in a turn, and only a move that's played gives more"
+    with scenarios {
+  with_server(() => {
+    start_duel()
+    numbers = List.filled_by(12, i => "{i + 1}")
+    expect say_all("ann", numbers)
+      == numbers[..10].map(number => "You say: {number}\n").join("") + said_enough.repeat(2)
+    expect receive("bob") == numbers[..10].map(number => "Your rival says: {number}\n").join("")
+    expect type_line(1, "say hello").heard == passed_on(1, "hello")
+
+    expect send("ann", "wind 7\n") == "You can wind off 1 to 6 stitches.\n"
+    expect send("ann", "look\n").ends_with(your_turn)
+    expect type_line(0, "say 13").heard == [said_enough, ""]
+
+    heard = type_line(0, "wind 1\nsay 14").heard[1]
+    board = send("bob", "look\n")
+    expect board.contains(" 179 stitches")
+    expect heard == "\nYour rival winds off 1 stitch.\n{board}Your rival says: 14\n"
+  })
+}
+
+test "a flood of remarks can't keep a slow reader from their board" with scenarios {
+  with_server(() => {
+    start_duel()
+    for _ in 0..6 { _ = say_all("ann", List.filled(100, "x".repeat(252))) }
+    _ = send("ann", "wind 1\n")
+    heard = receive("bob")
+    expect heard.size <= 15 * 400  // 15 seconds of reading, at 400 bytes a second
+    expect heard.ends_with(your_turn)
+  })
+}
