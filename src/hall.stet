@@ -40,7 +40,11 @@ type Place = lobby | waiting(word: Text) | seated(MatchId, End)
 // Only remarks need a limit, since a whole outbox has to fit in its connection's memory. That
 // empties it before each command, and otherwise a rival can only add one move, the ending and a
 // line after it before this player has to act.
-data Player { place: Place = :lobby, outbox: List<Notice> = [] }
+data Player {
+  place: Place = :lobby,
+  outbox: List<Notice> = [],
+  remarks_heard: Int = 0,  // from their rival, in this turn
+}
 
 // A computer lives in its match, so it has no id or outbox, and it goes when the match does.
 type Knitter = person(PlayerId) | computer(Computer)
@@ -369,7 +373,7 @@ spec fn keeps_duels(before: Hall, after: Hall) -> Bool {
   }
 }
 
-// Nothing has changed, apart from this player's outbox.
+// Nothing has changed, apart from this player's outbox and their count of remarks.
 spec fn touches_outbox_only(before: Hall, after: Hall, id: PlayerId) -> Bool {
   keeps_duels(before, after)
     and keeps_others(before, after, id, id)
@@ -378,7 +382,17 @@ spec fn touches_outbox_only(before: Hall, after: Hall, id: PlayerId) -> Bool {
 
 // The player has been told this, and nothing else has happened.
 spec fn only_tells(before: Hall, after: Hall, id: PlayerId, notice: Notice) -> Bool {
-  touches_outbox_only(before, after, id) and was_told(before, after, id, [notice])
+  touches_outbox_only(before, after, id)
+    and was_told(before, after, id, [notice])
+    and remarks_heard_by(after, id) == match notice {
+      :rival_said(_) => remarks_heard_by(before, id) + 1
+      :started(_, _, _) | :you_moved(_, _) | :rival_moved(_, _) => 0
+      else => remarks_heard_by(before, id)
+    }
+}
+
+spec fn remarks_heard_by(hall: Hall, id: PlayerId) -> Int {
+  hall.players.get(id)?.remarks_heard else 0
 }
 
 // Nothing has changed for any other duel, or for anyone who isn't in this one.
@@ -630,6 +644,7 @@ fn Hall.let_computer_move(edit self, edit tx: Tx, match_id: MatchId) {
 
 pub fn Hall.look(edit self, edit tx: Tx, id: PlayerId) {
   claim touches_outbox_only(old self, self, id)
+  claim remarks_heard_by(self, id) == remarks_heard_by(old self, id)
 
   notice: Notice = match @players.at(id).place {
     :lobby => :not_in_a_duel
@@ -843,8 +858,8 @@ pub fn Hall.is_seated(self, id: PlayerId) -> Bool { @players.at(id).place is :se
 pub fn doorbell(id: PlayerId) -> tasks.Notify { notice_added.derive(Int(id)) }
 
 // A board has to be the present one of the player's own end, in their own duel. An outcome has to
-// be that duel's, which has none until it's over. A remark is heard only in a duel. The other
-// notices hold no yarn and no patterns.
+// be that duel's, which has none until it's over. A remark is heard only in a duel, and at most ten
+// of a rival's in a turn. The other notices hold no yarn and no patterns.
 spec fn may_hear(hall: Hall, id: PlayerId, notice: Notice) -> Bool {
   seat = seat_of(hall, id)
   match notice {
@@ -854,7 +869,8 @@ spec fn may_hear(hall: Hall, id: PlayerId, notice: Notice) -> Bool {
       seat is some(Seat { duel: game, end }) and view == game.view(end)
     :ended(told_end, _, outcome) =>
       seat is some(Seat { duel: game, end }) and told_end == end and game.outcome() == outcome
-    :you_said(_) | :rival_said(_) => seat is not none
+    :you_said(_) => seat is not none
+    :rival_said(_) => seat is not none and remarks_heard_by(hall, id) < 10
     :computer_does_not_chat | :not_passed_on => true
     :waiting | :someone_is_waiting | :refused(_) | :not_in_a_duel | :already_in_a_duel => true
   }
@@ -872,7 +888,13 @@ fn Hall.tell(edit self, edit tx: Tx, id: PlayerId, take notice: Notice) {
   proved require may_hear(self, id, notice)
   claim only_tells(old self, self, id, old notice)
 
-  @players.at_to_edit(id).outbox.push(notice)
+  edit player = @players.at_to_edit(id)
+  if notice is :rival_said(_) { player.remarks_heard += 1 }
+  if notice is :started(_, _, _) | :you_moved(_, _) | :rival_moved(_, _) {
+    player.remarks_heard = 0
+  }
+
+  player.outbox.push(notice)
   tx.wake_all(doorbell(id))
 }
 
@@ -894,6 +916,7 @@ pub fn Hall.take_notices(edit self, id: PlayerId) -> List<Notice> {
   // A player gets their own notices, all of them, in order and just once.
   claim (old @players).get(id)?.outbox == result and not @has_notices(id)
   claim touches_outbox_only(old self, self, id)
+  claim remarks_heard_by(self, id) == remarks_heard_by(old self, id)
 
   replace(edit @players.at_to_edit(id).outbox, [])
 }

@@ -129,3 +129,27 @@ test "whatever four players do, the hall doesn't panic or pile anything up" (
   for id in ids { hall.leave(edit tx, id) }
   expect hall.players.is_empty() and hall.matches.is_empty() and hall.waiting.is_empty()
 }
+
+// This goes by what each player is told, and not by the hall's own count.
+test "whatever four players do, nobody hears over ten remarks in a turn" (
+  steps: List<(Chair, Step)>,
+) {
+  var hall = Hall {}, tx = Tx.for_test(), heard = [0; 4]
+  var ids = List.filled_by(4, _ => hall.enter())
+  for id in ids[..2] { hall.play(edit tx, id, "") }
+  for (chair, step) in steps {
+    if step is :race(_) { continue }  // It drops the notices of its moves.
+    hall.take_step(edit tx, edit ids, chair, step)
+    for listener, id in ids {
+      for notice in hall.take_notices(id) {
+        match notice {
+          :rival_said(_) => heard[listener] += 1
+          :started(_, _, _) | :you_moved(_, _) | :rival_moved(_, _) => heard[listener] = 0
+          else => {}
+        }
+
+        expect heard[listener] <= 10
+      }
+    }
+  }
+}
