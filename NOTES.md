@@ -1,11 +1,7 @@
 # Notes
 
 ## Open questions about the spec
-- Should a remark to a rival who has stopped reading be refused? The ticket passes on every remark, but
-  a flood of them would then back up the rival's connection and cut them off, against rule 7. For now
-  it's refused, as described under Other rules.
-- Should there be a limit on how fast a player talks, or a way to mute them? The ticket gives neither,
-  so a rival can scroll your board off the screen. Your commands still work meanwhile.
+None.
 
 ## Rules that must always hold
 1. No yarn appears or vanishes. Garments, waste and ball add up to the original length, and the
@@ -27,6 +23,7 @@
     and nobody else can change it.
 11. Only my present rival hears my remarks, just as I typed them, and in order with my moves.
 12. A remark changes neither board, nor whose turn it is, nor the clock.
+13. However much my rival talks, at most ten of their remarks reach me in one turn.
 
 ## Other rules
 - Work unravels newest first, and waste comes back along with rows, so a player may scout ahead.
@@ -53,7 +50,9 @@
   doesn't chat." in a solo duel.
 - A remark is refused while the rival has fallen behind: when half of what their socket holds is in use,
   which on Linux is 128 KB at most, or 16 notices are queued for them. The other half is kept for the
-  duel itself. It's refused during a shutdown too, with the same line.
+  duel itself, since they may go on moving. It's refused during a shutdown too, with the same line.
+- The hint and those refusals come before "You've said enough for this turn", and only a remark that's
+  passed on counts toward the ten. There's no way to mute a rival.
 - A remark that isn't passed on gets one line in place of `You say`, and the rival never hears it.
 - A line that isn't a command, or is over 256 bytes, gets a hint. It doesn't close the connection,
   since a typing slip would then lose the duel. A player who is partway through a line, however

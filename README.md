@@ -51,6 +51,10 @@ You forfeit if you resign, hang up or take more than five minutes over a turn.
 ends, and may be any UTF-8 text that has no control character. The whole line has to fit in 256 bytes.
 Talking isn't a move and doesn't stop the clock. The computer doesn't chat.
 
+Each player may have ten remarks passed on in a turn, whoever's turn it is. Both counts start afresh with
+each move that's played, and with each duel. A further remark gets "You've said enough for this turn, so
+that wasn't passed on."
+
 If your rival has fallen far behind in reading, or the server is shutting down, you're told "Your rival
 isn't listening just now, so that wasn't passed on." That keeps a flood of remarks from cutting them
 off. It relies on the system to report what a socket has yet to deliver, as Linux and macOS do.

@@ -8,7 +8,8 @@ import ./duel { Duel, Move, Outcome, Refusal, View, has_yarn_to_spare }
 import ./yarn { End }
 
 pub const minutes_per_turn = 5
-const max_queued = 16  // No remark joins an outbox that has this many notices.
+const remarks_per_turn = 10  // for each player
+const max_queued = 16        // No remark joins an outbox that has this many notices.
 const notice_added = tasks.Notify.new()
 
 pub shared port Shared = SharedState<Hall>
@@ -34,6 +35,7 @@ pub type Notice =
   | already_in_a_duel
   | computer_does_not_chat
   | not_passed_on
+  | said_enough
 
 type Place = lobby | waiting(word: Text) | seated(MatchId, End)
 
@@ -679,11 +681,15 @@ pub fn Hall.say(edit self, edit tx: Tx, id: PlayerId, remark: Str, is_listening:
       and (old @matches).get(match_id) is some(game) {
     match game.knitter(yarn.other(end)) {
       :computer(_) => only_tells(old self, self, id, :computer_does_not_chat)
-      :person(rival) => if is_listening and outbox_of(old self, rival).size < 16 {
+      :person(rival) => if not is_listening or outbox_of(old self, rival).size >= 16 {
+        only_tells(old self, self, id, :not_passed_on)
+      } else if remarks_heard_by(old self, rival) >= 10 {
+        only_tells(old self, self, id, :said_enough)
+      } else {
         was_told(old self, self, id, [:you_said(remark)])
           and was_told(old self, self, rival, [:rival_said(remark)])
-      } else {
-        only_tells(old self, self, id, :not_passed_on)
+          and remarks_heard_by(self, rival) == remarks_heard_by(old self, rival) + 1
+          and remarks_heard_by(self, id) == remarks_heard_by(old self, id)
       }
     }
   }
@@ -691,6 +697,10 @@ pub fn Hall.say(edit self, edit tx: Tx, id: PlayerId, remark: Str, is_listening:
   if not @is_seated(id) { return @tell(edit tx, id, :not_in_a_duel) }
   rival = @rival_of(id) else return @tell(edit tx, id, :computer_does_not_chat)
   if not is_listening or @is_rival_backed_up(id) { return @tell(edit tx, id, :not_passed_on) }
+  if @players.at(rival).remarks_heard >= remarks_per_turn {
+    return @tell(edit tx, id, :said_enough)
+  }
+
   @tell(edit tx, rival, :rival_said(remark))
   @tell(edit tx, id, :you_said(remark))
 }
@@ -871,7 +881,7 @@ spec fn may_hear(hall: Hall, id: PlayerId, notice: Notice) -> Bool {
       seat is some(Seat { duel: game, end }) and told_end == end and game.outcome() == outcome
     :you_said(_) => seat is not none
     :rival_said(_) => seat is not none and remarks_heard_by(hall, id) < 10
-    :computer_does_not_chat | :not_passed_on => true
+    :computer_does_not_chat | :not_passed_on | :said_enough => true
     :waiting | :someone_is_waiting | :refused(_) | :not_in_a_duel | :already_in_a_duel => true
   }
 }

@@ -1030,50 +1030,70 @@ fn say_all(player: Str, remarks: [Text]) -> Text {
   send(player, remarks.map(remark => "say {remark}\n").join(""))
 }
 
-// Bob says far more than a socket holds, while Ann reads nothing. Returns what she has to hear.
-fn flood_ann() -> Text {
-  var passed = "", refusals = 0
-  for remarks in long_remarks(600).chunks(100) {
+// Pairs Bob with Ann, who is on a bare socket, since `send` would read what's waiting for her.
+fn start_duel_with_silent_ann() -> net.Conn {
+  ann = net.connect("127.0.0.1", 8090)
+  _ = Net.write(ann, "play\n")
+  wait(1s)
+  expect send("bob", "play\n").contains("{paired} center.")
+  ann
+}
+
+fn read_all(socket: net.Conn) -> Text {
+  var bytes = List<u8>()
+  while tasks.limit_waits(1s, () => Net.read(socket, edit bytes, 4096)) is :ok(_) {}
+  bytes.utf8_lossy()
+}
+
+// Ann moves without reading, and Bob says all that he may in each turn, which comes to more than a
+// socket holds. It's then her turn, with 150 stitches left. Returns the remarks that she has to
+// hear.
+fn flood(ann: net.Conn) -> List<Text> {
+  var passed = List<Text>()
+  for turn, remarks in long_remarks(300).chunks(10).list() {
     replies = say_all("bob", remarks).lines()
     expect replies.size == remarks.size
     for at, remark in remarks {
-      if "{replies[at]}\n" == not_passed_on {
-        refusals += 1
-      } else {
-        expect replies[at] == "You say: {remark}"
-        passed.add("Your rival says: {remark}\n")
-      }
+      if "{replies[at]}\n" == not_passed_on { continue }
+      expect replies[at] == "You say: {remark}"
+      passed.push(remark)
     }
+
+    if turn % 2 == 0 { _ = Net.write(ann, "wind 1\n") }
+    expect send("bob", if turn % 2 == 0 { "" } else { "wind 1\n" }).contains("off 1 stitch.")
   }
 
-  expect 0 < refusals < 500
+  expect 50 < passed.size < 300
   passed
+}
+
+// What follows the mark, on each line that's marked as the rival's.
+fn rival_words_in(text: Str) -> List<Text> {
+  text.lines().filter_map(line => line.strip_prefix("Your rival says: ")).map(each => copy each)
 }
 
 test "a flood of remarks can't cut off a player who has stepped away" with scenarios {
   with_server(() => {
-    start_duel()
-    passed = flood_ann()
+    ann = start_duel_with_silent_ann()
+    passed = flood(ann)
     wait(4m)
     expect send("bob", "say still there?\n") == not_passed_on
-    expect receive("ann") == passed
-    expect type_line(1, "say welcome back").heard == passed_on(1, "welcome back")
-    expect send("ann", "wind 1\n").starts_with("You wind off")
+    expect rival_words_in(read_all(ann)) == passed
+    expect send("bob", "say welcome back\n") == "You say: welcome back\n"
+    _ = Net.write(ann, "wind 1\n")
+    expect read_all(ann).starts_with("Your rival says: welcome back\nYou wind off")
   })
 }
 
 test "a flooded player can move and talk before they've read any of it" with scenarios {
   with_server(() => {
-    ann = net.connect("127.0.0.1", 8090)  // `send` would read what's waiting for her.
-    _ = Net.write(ann, "play\n")
-    wait(1s)
-    expect send("bob", "play\n").contains("{paired} center.")
-    _ = flood_ann()
+    ann = start_duel_with_silent_ann()
+    _ = flood(ann)
     for _ in 0..15 {
-      _ = Net.write(ann, "wind 6\nsay hush\n")
+      _ = Net.write(ann, "wind 5\nsay hush\n")
       wait(2m)
       expect receive("bob").ends_with("{your_turn}Your rival says: hush\n")
-      expect send("bob", "say more\nwind 6\n").starts_with("{not_passed_on}You wind off")
+      expect send("bob", "say more\nwind 5\n").starts_with("{not_passed_on}You wind off")
     }
 
     expect send("bob", "look\n") == not_in_a_duel
@@ -1084,11 +1104,11 @@ test "players who both talk at once, and keep reading, each hear every remark" w
   with_server(() => {
     start_duel()
     names = ["ann", "bob"]
-    remarks = long_remarks(50)
+    remarks = long_remarks(10)
     heard = simulate(only: [], () => tasks.map(names, name => say_all(name, remarks)))
     for at, name in names {
       lines = (heard[at] + receive(name)).lines()
-      expect lines.size == 100
+      expect lines.size == 20
       for prefix in ["You say: ", "Your rival says: "] {
         expect lines.filter_map(line => line.strip_prefix(prefix)).join(" ") == remarks.join(" ")
       }
@@ -1144,4 +1164,29 @@ test "a flood of remarks can't keep a slow reader from their board" with scenari
     expect heard.size <= 15 * 400  // 15 seconds of reading, at 400 bytes a second
     expect heard.ends_with(your_turn)
   })
+}
+
+test "both players' remarks start afresh with either's move, and with each duel" with scenarios {
+  lines =
+    each([(0, "wind 1")], [(0, "knit hat")], [(0, "unravel")], [(1, "resign\nplay"), (0, "play")])
+  with_server(() => {
+    start_duel()
+    for player in 0..2 { _ = type_line(player, "wind 1") }
+    for steps in [lines, [(1, "wind 1")]] {
+      use_up_remarks()
+      for (player, line) in steps { _ = type_line(player, line) }
+    }
+
+    use_up_remarks()
+  })
+}
+
+fn use_up_remarks() {
+  for player in 0..2 {
+    for _ in 0..10 {
+      expect type_line(player, "say hi").heard == passed_on(player, "hi")
+    }
+
+    expect type_line(player, "say hi").heard.sorted() == ["", said_enough]
+  }
 }

@@ -85,6 +85,7 @@ pub fn notice_text(ink: Ink, notice: Notice) -> Text {
     :already_in_a_duel => "Finish this duel first, or `resign`.\n"
     :computer_does_not_chat => "The computer doesn't chat.\n"
     :not_passed_on => "Your rival isn't listening just now, so that wasn't passed on.\n"
+    :said_enough => "You've said enough for this turn, so that wasn't passed on.\n"
   }
 }
 

@@ -7,8 +7,8 @@ import tasks
 import server/listener { Connection }
 
 const duel_count = 10
-const batch_size = 100
-const batch_count = 40  // about 1 MB of remarks, which is more than a socket holds
+const remarks_per_turn = 10
+const turn_count = 180  // about 500 KB of remarks, which is more than a socket holds
 
 fn main() {
   program = Env.get("PROGRAM") else panic("PROGRAM isn't set")
@@ -39,20 +39,23 @@ fn play_flooded_duel(port: net.Port, word: Str) {
   bob.send("play {word}\n")
   wait_for(edit bob, "It's your rival's turn.")
 
-  passed = flood(edit bob)
-  if not (batch_size <= passed.size < batch_size * batch_count) {
+  var passed = List<Text>()
+  for turn in 0..turn_count {
+    passed += flood(edit bob, turn)
+    if turn % 2 == 0 {
+      ann.send("wind 1\n")
+      ann.flush()
+      wait_for(edit bob, "Your turn")
+    } else {
+      bob.send("wind 1\n")
+      wait_for(edit bob, if turn < turn_count - 1 { "your rival's turn" } else { "The ends meet!" })
+    }
+  }
+
+  if not (100 <= passed.size < remarks_per_turn * turn_count) {
     panic("{passed.size} remarks were passed on")
   }
 
-  for _ in 0..15 {
-    ann.send("wind 6\n")
-    ann.flush()
-    wait_for(edit bob, "Your turn")
-    bob.send("wind 6\n")
-    bob.flush()
-  }
-
-  wait_for(edit bob, "The ends meet!")
   var heard = List<Text>()
   loop {
     line = ann.read_line(1024).utf8_lossy()
@@ -65,21 +68,20 @@ fn play_flooded_duel(port: net.Port, word: Str) {
   }
 }
 
-// Returns the remarks that were passed on.
-fn flood(edit player: Connection) -> List<Text> {
+// Says twice as much as a turn allows, and returns the remarks that were passed on.
+fn flood(edit player: Connection, turn: Int) -> List<Text> {
   var passed = List<Text>()
-  for batch in 0..batch_count {
-    remarks = List.filled_by(batch_size, i => "{batch}-{i}".pad_end(252, '.'))
-    player.send(remarks.map(remark => "say {remark}\n").join(""))
-    for remark in remarks {
-      reply = player.read_line(1024).utf8_lossy()
-      if reply == "You say: {remark}" {
-        passed.push(remark)
-      } else if not reply.ends_with("so that wasn't passed on.") {
-        panic("a remark got this reply: {reply}")
-      }
+  remarks = List.filled_by(2 * remarks_per_turn, i => "{turn}-{i}".pad_end(252, '.'))
+  player.send(remarks.map(remark => "say {remark}\n").join(""))
+  for remark in remarks {
+    reply = player.read_line(1024).utf8_lossy()
+    if reply == "You say: {remark}" {
+      passed.push(remark)
+    } else if not reply.ends_with("so that wasn't passed on.") {
+      panic("a remark got this reply: {reply}")
     }
   }
 
+  if passed.size > remarks_per_turn { panic("{passed.size} remarks were passed on in one turn") }
   passed
 }
