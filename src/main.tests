@@ -1162,6 +1162,10 @@ test "a flood of remarks can't keep a slow reader from their board" with scenari
     _ = send("ann", "wind 1\n")
     heard = receive("bob")
     expect heard.size <= 15 * 400  // 15 seconds of reading, at 400 bytes a second
+
+    talk = marked([60, 60, 60, 60, 12].map(size => "x".repeat(size))).repeat(10)
+    expect talk.size == 3420
+    expect heard == "{talk}\nYour rival winds off 1 stitch.\n{send("bob", "look\n")}"
     expect heard.ends_with(your_turn)
   })
 }
@@ -1189,4 +1193,51 @@ fn use_up_remarks() {
 
     expect type_line(player, "say hi").heard.sorted() == ["", said_enough]
   }
+}
+
+// What a player hears of a remark that comes in these parts.
+fn marked(parts: [Text]) -> Text { parts.map(part => "Your rival says: {part}\n").join("") }
+
+test "a remark can't pass for the server's own line" with scenarios {
+  with_server(() => {
+    start_duel()
+    remark = "hi{" ".repeat(61)}Your rival resigns."
+    expect type_line(0, "say {remark}").heard
+      == ["You say: {remark}\n", marked(["hi{" ".repeat(58)}", "   Your rival resigns."])]
+    expect send("ann", "look\n").ends_with(your_turn)
+  })
+}
+
+const broken_remarks: List<List<Text>> = [
+  ["I have to step away for a minute or two, so please don't ", "think that I have left"],
+  ["x".repeat(60)],
+  ["x".repeat(60), "x"],
+  ["x".repeat(60), " ", "x".repeat(60)],
+  ["a {"x".repeat(58)}"],
+  ["a{"é".repeat(29)}", "é"],
+]
+
+test "a remark of over 60 bytes is broken after a space, or else between characters"
+    with scenarios {
+  with_server(() => {
+    start_duel()
+    for parts in broken_remarks {
+      remark = parts.join("")
+      expect type_line(0, "say {remark}").heard == ["You say: {remark}\n", marked(parts)]
+    }
+  })
+}
+
+test "a line separator or a mark of direction gets the hint, even after ten remarks"
+    with scenarios {
+  with_server(() => {
+    start_duel()
+    for _ in 0..2 {
+      for mark in ["\u{2028}", "\u{202e}", "\u{2066}"] {
+        expect type_line(0, "say a{mark}b").heard == [not_a_command, ""]
+      }
+
+      _ = type_line(0, "say hi\n".repeat(10))
+    }
+  })
 }
