@@ -21,6 +21,11 @@ const blanks = ascii_set(" \t")
 pub fn parse(line: [u8]) -> Command? {
   claim if result is some(:say(remark)) { not remark.is_empty() and not remark.has_controls() }
 
+  // Nor can a remark break its line, or turn the text on it around.
+  claim if result is some(:say(remark)) {
+    every code in utf8_chars(remark) { not (0x2028 <= code <= 0x202e or 0x2066 <= code <= 0x2069) }
+  }
+
   typed = try line.utf8()
   text = typed.lower_ascii()
   match text.words().list() {
