@@ -24,6 +24,8 @@ None.
 11. Only my present rival hears my remarks, just as I typed them, and in order with my moves.
 12. A remark changes neither board, nor whose turn it is, nor the clock.
 13. However much my rival talks, at most ten of their remarks reach me in one turn.
+14. Every line that has my rival's words is marked as theirs and fits in 80 columns. Joined up, a
+    remark's parts are just what they typed.
 
 ## Other rules
 - Work unravels newest first, and waste comes back along with rows, so a player may scout ahead.
@@ -45,7 +47,10 @@ None.
 - Commands and words ignore the case of ASCII letters, though a remark keeps its own. Blank lines are
   ignored.
 - `say` gets the hint, in a duel or out of one, if its text is empty, isn't UTF-8 or has a control
-  character. Those are U+0000 to U+001F and U+007F to U+009F, so a tab inside a remark is one.
+  character. Those are U+0000 to U+001F, U+007F to U+009F, U+2028 to U+202E and U+2066 to U+2069, so a
+  tab inside a remark is one.
+- While over 60 bytes of a remark remain, its next line takes up to and including the last space in the
+  first 60, or if there's none, as many whole characters as fit. No other line comes between its lines.
 - Any other remark gets "You aren't in a duel" from the lobby or the waiting list, and "The computer
   doesn't chat." in a solo duel.
 - A remark is refused while the rival has fallen behind: when half of what their socket holds is in use,

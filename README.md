@@ -55,6 +55,10 @@ Each player may have ten remarks passed on in a turn, whoever's turn it is. Both
 each move that's played, and with each duel. A further remark gets "You've said enough for this turn, so
 that wasn't passed on."
 
+A remark of over 60 bytes reaches your rival as several lines, broken after a space where there is one.
+Each begins `Your rival says: ` and fits in 80 columns, so none can pass for the server's own, though a
+terminal under 80 columns may still wrap a remark. They count as one remark, and `You say` stays one line.
+
 If your rival has fallen far behind in reading, or the server is shutting down, you're told "Your rival
 isn't listening just now, so that wasn't passed on." That keeps a flood of remarks from cutting them
 off. It relies on the system to report what a socket has yet to deliver, as Linux and macOS do.
@@ -136,8 +140,10 @@ cutting off your connection, which would forfeit your duel.
   your moves. If it isn't, you alone are told why not.
 - In a duel between people, it's passed on unless your rival was found not to be listening, or has 16
   notices in their outbox. Finding out whether they're listening is only tested.
-- A remark that's read from a line is never empty, and has no control character. That it's just what
-  you typed is only tested.
+- A remark that's read from a line is never empty, and has no control character, counting U+2028 to
+  U+202E and U+2066 to U+2069. That it's just what you typed is only tested.
+- A remark is split into parts of at most 60 bytes, which join up to the whole of it. Where the breaks
+  fall, and marking each part as your rival's, are only tested.
 
 **The computer**
 - `solo` seats you at the end and the level that you asked for, and it's then your turn. It changes no

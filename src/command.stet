@@ -55,7 +55,13 @@ pub fn parse(line: [u8]) -> Command? {
 // terminal.
 fn parse_remark(rest: Str) -> Text? {
   remark = rest.trim_chars(blanks)
-  if remark.is_empty() or remark.has_controls() { none } else { remark }
+  if remark.is_empty() or remark.has_controls() { return none }
+  for character in remark.chars {
+    // The separators of lines and paragraphs, and the marks that change the direction of text.
+    if character is '\u{2028}'..='\u{202e}' | '\u{2066}'..='\u{2069}' { return none }
+  }
+
+  remark
 }
 
 expect parse("  PLAY  Wool ") == :play("wool")

@@ -908,9 +908,9 @@ test "a hundred solo duels all end, and two people beside them hear only their o
 
 const not_a_command = "That isn't a command. Type `help` for the list.\n"
 
-// What Ann and Bob hear when one of them makes this remark.
+// What Ann and Bob hear when one of them makes this remark, which fits on one line.
 fn passed_on(player: Int, remark: Str) -> List<Text> {
-  heard: List<Text> = ["You say: {remark}\n", "Your rival says: {remark}\n"]
+  heard: List<Text> = ["You say: {remark}\n", marked([remark])]
   if player == 0 { heard } else { heard.reversed() }
 }
 
@@ -948,9 +948,13 @@ test "a remark is passed on as it was typed, and never carried out" with scenari
   with_server(() => {
     start_duel()
     expect type_line(0, "  SAY   Très  BIEN  ").heard == passed_on(0, "Très  BIEN")
-    for remark in ["resign", "wind 1", "quit", "GET / HTTP/1.1", "🧶".repeat(63)] {
+    for remark in ["resign", "wind 1", "quit", "GET / HTTP/1.1"] {
       expect type_line(0, "say {remark}\r").heard == passed_on(0, remark)
     }
+
+    longest = "🧶".repeat(63)
+    expect type_line(0, "say {longest}\r").heard
+      == ["You say: {longest}\n", marked([15, 15, 15, 15, 3].map(count => "🧶".repeat(count)))]
 
     expect send("ann", "look\n").ends_with(your_turn)
   })
@@ -1025,6 +1029,10 @@ const not_passed_on = "Your rival isn't listening just now, so that wasn't passe
 // Each is as long as a line allows, and no two are the same.
 fn long_remarks(count: Size) -> List<Text> { List.filled_by(count, i => "{i}".pad_end(252, '.')) }
 
+fn parts_of_long(remark: Str) -> List<Text> {
+  remark.bytes.chunks(60).map(part => part.utf8_lossy())
+}
+
 // Sends the remarks all at once, and returns what their sender hears.
 fn say_all(player: Str, remarks: [Text]) -> Text {
   send(player, remarks.map(remark => "say {remark}\n").join(""))
@@ -1078,7 +1086,7 @@ test "a flood of remarks can't cut off a player who has stepped away" with scena
     passed = flood(ann)
     wait(4m)
     expect send("bob", "say still there?\n") == not_passed_on
-    expect rival_words_in(read_all(ann)) == passed
+    expect rival_words_in(read_all(ann)) == passed.flat_map(parts_of_long)
     expect send("bob", "say welcome back\n") == "You say: welcome back\n"
     _ = Net.write(ann, "wind 1\n")
     expect read_all(ann).starts_with("Your rival says: welcome back\nYou wind off")
@@ -1107,11 +1115,14 @@ test "players who both talk at once, and keep reading, each hear every remark" w
     remarks = long_remarks(10)
     heard = simulate(only: [], () => tasks.map(names, name => say_all(name, remarks)))
     for at, name in names {
-      lines = (heard[at] + receive(name)).lines()
-      expect lines.size == 20
-      for prefix in ["You say: ", "Your rival says: "] {
-        expect lines.filter_map(line => line.strip_prefix(prefix)).join(" ") == remarks.join(" ")
-      }
+      text = heard[at] + receive(name)
+      expect text.lines().size == 60
+      expect text.lines().filter_map(line => line.strip_prefix("You say: ")).join(" ")
+        == remarks.join(" ")
+
+      // No other line comes between a remark's parts.
+      expect remarks.all(remark => text.contains(marked(parts_of_long(remark))))
+      expect rival_words_in(text) == remarks.flat_map(parts_of_long)
     }
   })
 }

@@ -77,7 +77,7 @@ pub fn notice_text(ink: Ink, notice: Notice) -> Text {
     :rival_moved(move, view) => "\n{rival_move_text(move)}\n{turn_text(ink, view)}"
     :looked(view) => turn_text(ink, view)
     :you_said(remark) => "You say: {remark}\n"
-    :rival_said(remark) => "Your rival says: {remark}\n"
+    :rival_said(remark) => split_remark(remark).map(part => "Your rival says: {part}\n").join("")
     :ended(end, ending, outcome) => outcome_text(ink, end, ending, outcome)
     :someone_is_waiting => "Someone is waiting for a rival. Type `play` to meet them.\n"
     :refused(reason) => "{refusal_text(reason)}\n"
@@ -87,6 +87,26 @@ pub fn notice_text(ink: Ink, notice: Notice) -> Text {
     :not_passed_on => "Your rival isn't listening just now, so that wasn't passed on.\n"
     :said_enough => "You've said enough for this turn, so that wasn't passed on.\n"
   }
+}
+
+const max_part_size = 60
+
+// If a terminal had to wrap a remark, what's on the next row could pass for the server's own line.
+// No character takes more columns than bytes, so a part fits in 80 with the words before it.
+fn split_remark(remark: Str) -> List<Text> {
+  claim every part in result { part.size <= 60 }
+  claim result.join("") == remark
+
+  var parts = List<Text>(), rest = remark
+  while rest.size > max_part_size {
+    most = rest.first_bytes(max_part_size)
+    size = if most.find_last(' ') is some(space) { space + 1 } else { most.size }
+    parts.push(rest[..size])
+    rest = rest[size..]
+  }
+
+  parts.push(rest)
+  parts
 }
 
 // The board, and whose turn it is. After the last move there's neither, since the outcome follows.

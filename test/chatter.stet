@@ -60,11 +60,12 @@ fn play_flooded_duel(port: net.Port, word: Str) {
   loop {
     line = ann.read_line(1024).utf8_lossy()
     if line.contains("The ends meet!") { break }
-    if line.strip_prefix("Your rival says: ") is some(remark) { heard.push(remark) }
+    if line.strip_prefix("Your rival says: ") is some(part) { heard.push(part) }
   }
 
-  if heard != passed {
-    panic("{passed.size} remarks were passed on, and {heard.size} were heard")
+  // Each remark takes five lines.
+  if heard.chunks(5).map(parts => parts.join("")) != passed {
+    panic("{passed.size} remarks were passed on, and {heard.size} lines of them were heard")
   }
 }
 
