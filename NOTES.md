@@ -31,7 +31,8 @@ None.
 - Work unravels newest first, and waste comes back along with rows, so a player may scout ahead.
 - Each player has three unravels in a duel.
 - A rival's score shows, and so do the kind and the length of each move, but never its colors.
-- An idle player keeps their place on a full server, and newcomers are turned away.
+- On a full server, anyone who has been welcomed keeps their place, even if they've typed nothing, and
+  newcomers are turned away.
 - The player who was waiting gets the outside. A second `play` replaces the word they're waiting on.
 - `solo` takes a level and then an end, and either may be left out. In any duel it's refused as `play`
   is. A player who was waiting stops waiting. `play solo` just waits on that word.

@@ -179,7 +179,8 @@ connection.
   too. Two players who talk at once, and keep reading, have to hear every remark.
 - A script plays a hundred duels of about the greatest length at once on the built server, and then a
   hundred against hard beside a duel between people. Another fills it with clients who never read, and
-  checks that the duels beside them go on.
+  checks that the duels beside them go on. A third takes every place, and checks that newcomers displace
+  nobody.
 
 ## What's checked as it runs
 

@@ -15,6 +15,7 @@ const connection_memory = 128 << 10  // A client that types far ahead was measur
 pub const options: listener.Options = listener.Options {
   idle_timeout: 30m,
   shutdown_timeout: 4s,
+  evict_when_full: :never,  // A player who is still reading the welcome keeps their place too.
   files_per_connection: 0,
   memory_per_connection: connection_memory,
   limits: tasks.Limits { cpu: :per_slice(10s), memory: connection_memory },
