@@ -1252,3 +1252,33 @@ test "a line separator or a mark of direction gets the hint, even after ten rema
     }
   })
 }
+
+const quiet_goodbye = "You've been quiet for a long time. Goodbye.\n"
+
+// Waits until the half hour that began at `since` is almost over, and then until it's just over.
+fn expect_closed_half_an_hour_after(since: scenarios.Checkpoint, player: Str) {
+  wait(29m + 50s - Duration.from_ms(checkpoint().at - since.at))
+  before = write_bytes(player, "", 1s)
+  expect before.bytes() == "" and not before.is_closed()
+  wait(15s)
+  after = write_bytes(player, "", 1s)
+  expect after.bytes() == quiet_goodbye and after.is_closed()
+}
+
+test "a player who waited long for a duel has half an hour after it" with scenarios {
+  with_server(() => {
+    connect(["ann", "cat"])
+    expect send("ann", "play wool\n") == waiting
+    start = checkpoint()
+    expect send("cat", "play silk\n") == waiting
+    wait(28m + 20s)
+    expect send("bob", "play wool\n").contains(paired)
+    expect_closed_half_an_hour_after(start, "cat")
+    wait(42s)
+
+    end = checkpoint()
+    _ = send("bob", "resign\n")
+    expect receive("ann").ends_with("You win by forfeit{verdict_end}")
+    expect_closed_half_an_hour_after(end, "ann")
+  })
+}
