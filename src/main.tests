@@ -1282,3 +1282,46 @@ test "a player who waited long for a duel has half an hour after it" with scenar
     expect_closed_half_an_hour_after(end, "ann")
   })
 }
+
+// Ann says nothing from her `play` on, apart from lines that she never finishes.
+test "however a duel ends, the half hour runs from then or from any later byte" with scenarios {
+  set_time_limit(120s)
+  ending = each("resign\n", "quit\n", "wind 6\n", "")
+  during = each("", "wi", "x".repeat(1000))
+  later = each("", "x")
+  with_server(() => {
+    connect(["ann"])
+    expect send("ann", "play\n") == waiting
+    wait(28m)
+    expect send("bob", "play\n").contains(paired)
+    if ending == "wind 6\n" {
+      for turn in 0..29 { _ = type_line(turn % 2, "wind 6") }
+    }
+
+    _ = send("ann", during)
+    wait(if ending == "" { 299s } else { 4m })
+    var since = checkpoint()
+    _ = send("bob", ending)
+    wait(1s)
+    expect receive("ann").ends_with(verdict_end)
+    if later != "" {
+      wait(10m)
+      since = checkpoint()
+      expect send("ann", later) == ""
+    }
+
+    expect_closed_half_an_hour_after(since, "ann")
+  })
+}
+
+test "each solo duel starts the half hour afresh too" with scenarios {
+  with_server(() => {
+    for _ in 0..2 {
+      expect send("ann", "solo\n").ends_with(your_turn)
+      wait(5m)
+      expect receive("ann").ends_with(verdict_end)
+    }
+
+    expect_closed_half_an_hour_after(checkpoint(), "ann")
+  })
+}
