@@ -77,5 +77,6 @@ None.
 - The two players' patterns are drawn separately. No garment has two stripes that are the same.
 - The strand is laid out after a forfeit too, and both players then return to the lobby.
 - Outside a duel, a connection that's silent for 30 minutes is closed, even if it's waiting for a rival.
+  The 30 minutes start afresh when its duel ends, however it ends.
 - A shutdown says goodbye to everyone and doesn't wait for duels to finish. Nobody forfeits by
   leaving once it has begun. A half-typed line or unread replies delay it by up to four seconds.

@@ -311,7 +311,7 @@ test "half an hour of silence closes a connection, but never during a duel" with
     expect receive("ann").contains(paired)
     wait(4m)
     expect send("ann", "wind 1\n").starts_with("You wind off")
-    expect receive("cat") == "You've been quiet for a long time. Goodbye.\n"
+    expect receive("cat") == quiet_goodbye
   })
 }
 
@@ -324,7 +324,7 @@ test "a player who never finishes a line still hears the duel, and is closed lat
     wait(5m)
     expect receive("bob").starts_with("\nYou are out of time.")
     wait(30m)
-    expect receive("bob") == "You've been quiet for a long time. Goodbye.\n"
+    expect receive("bob") == quiet_goodbye
   })
 }
 
@@ -1323,5 +1323,28 @@ test "each solo duel starts the half hour afresh too" with scenarios {
     }
 
     expect_closed_half_an_hour_after(checkpoint(), "ann")
+  })
+}
+
+test "after a duel, lines are read, a hang-up is noticed and a shutdown is prompt, as before one"
+    with scenarios {
+  with_server(() => {
+    start_duel()
+    _ = type_line(0, "resign")
+    for size in 255..=259 {
+      expect send("ann", "look".pad_end(size)) == "" and send("ann", "\r") == ""
+      expect send("ann", "\n") == if size <= 256 { not_in_a_duel } else { not_a_command }
+    }
+
+    expect send("ann", "look\npl") == not_in_a_duel
+    expect send("ann", "ay\n") == waiting
+    close("ann")
+    wait(1s)
+    expect send("bob", "play\n") == waiting
+
+    since = checkpoint()
+    send_sigterm()
+    expect checkpoint().at - since.at < 1000
+    expect receive("bob") == goodbye
   })
 }

@@ -41,14 +41,16 @@ pub fn handle_connection(edit connection: listener.Connection) {
   id = guest.id
   Watched.add(id, connection.socket)
   var ink = Ink.plain, is_in_long_line = false
+  var kept_until = Clock.monotonic()  // No silence closes the connection before this.
   connection.send(screen.welcome)
   loop {
     for notice in shared_state.change(Shared, (state, _) => state.take_notices(id)) {
+      if notice is :ended(_, _, _) { kept_until = Clock.monotonic() + options.idle_timeout }
       connection.send(screen.notice_text(ink, notice))
     }
 
     connection.flush()  // Or replies to a client that types ahead would pile up in its memory.
-    line = next_line(edit connection, id, edit is_in_long_line) else continue
+    line = next_line(edit connection, id, kept_until, edit is_in_long_line) else continue
     if line.trim().is_empty() { continue }
 
     // People type these lines, so a slip doesn't close the connection.
@@ -91,20 +93,31 @@ fn is_rival_listening(id: PlayerId) -> Bool {
   not listener.is_draining() and backlog.has_room(rival)
 }
 
-// Returns none if a notice comes first, or if the line was too long to be a command.
+// Returns none if there's no line yet, as when a notice comes first, or if the line was too long to
+// be a command.
 fn next_line(
   edit connection: listener.Connection,
   id: PlayerId,
+  kept_until: MonotonicTime,
   edit is_in_long_line: Bool,
 ) -> List<u8>? {
   // In a duel only the turn's clock counts, or a long wait for a rival would cut a turn short.
   is_seated = shared_state.read(Shared, state => state.is_seated(id))
-  connection.idle_timeout = if is_seated { forever } else { options.idle_timeout }
+  grace = kept_until - Clock.monotonic()
+  connection.idle_timeout = if is_seated or grace > 0s { forever } else { options.idle_timeout }
   connection.mark_idle()  // A shutdown doesn't wait for a connection that is between commands.
+
+  // The listener counts silence from the last input, which may be long before a duel's end. So its
+  // timeout is off for a while after one, and this wait ends in time to turn it on again.
+  if not is_seated and grace > 0s and needs_more(connection.buffered()) {
+    _ = connection.wait_for_more_input_or(hall.doorbell(id), grace, () => has_notices(id))
+    return none
+  }
+
   line = connection.read_line_or(
     max_line_size,
     hall.doorbell(id),
-    () => shared_state.read(Shared, state => state.has_notices(id)),
+    () => has_notices(id),
   ) catch :too_long {
     // Drop just what has arrived. `skip_line` would wait for the rest, and meanwhile the player
     // would get no notices, and keep a duel's endless timeout after the duel.
@@ -118,6 +131,11 @@ fn next_line(
   connection.send(screen.not_a_command)
   none
 }
+
+// Whether reading a line from this input may have to wait. The extra byte is for a CR.
+fn needs_more(input: [u8]) -> Bool { input.size <= max_line_size + 1 and not input.has('\n') }
+
+fn has_notices(id: PlayerId) -> Bool { shared_state.read(Shared, state => state.has_notices(id)) }
 
 // The listener calls this whenever a connection ends, unless handle_connection returned normally.
 pub fn send_goodbye(socket: net.Conn, reason: listener.EndReason) {
