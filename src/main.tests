@@ -1348,3 +1348,43 @@ test "after a duel, lines are read, a hang-up is noticed and a shutdown is promp
     expect receive("bob") == goodbye
   })
 }
+
+// Six stitches are left, and it's Bob's turn.
+fn play_to_last_move() {
+  start_duel()
+  for turn in 0..29 { _ = type_line(turn % 2, "wind 6") }
+}
+
+// Sends the text, and returns all that arrives until the server hangs up.
+fn last_words(player: Str, text: Str) -> Text {
+  write_bytes_until(player, text, 5s, reply => reply.is_closed()).bytes().utf8_lossy()
+}
+
+test "a line that would end the duel gets just the goodbye, once a shutdown has begun"
+    with scenarios {
+  (before, during) = each(("wind", " 6\n"), ("res", "ign\n"))
+  with_server(() => {
+    play_to_last_move()
+    expect send("bob", before) == ""
+    _ = tasks.all(
+      () => send_sigterm(),
+      () => {
+        wait(500ms)
+        expect last_words("bob", during) == goodbye
+      },
+    )
+
+    expect receive("ann") == goodbye
+  })
+}
+
+test "both hear the verdict of a duel that ended just before a shutdown" with scenarios {
+  with_server(() => {
+    play_to_last_move()
+    bob_heard = send("bob", "wind 6\n")
+    expect bob_heard.ends_with("You win, since a tie goes to the center{verdict_end}")
+    send_sigterm()
+    expect receive("ann")
+      .ends_with("Your rival wins, since a tie goes to the center{verdict_end}{goodbye}")
+  })
+}
