@@ -2,6 +2,7 @@
 // change runs on a draft, so if it panics, the hall stays as it was and the others carry on.
 import shared_state { SharedState, Table, Tx, Visitor }
 import tasks
+import server/listener
 import ./computer { Computer, Level }
 import ./deal
 import ./duel { Duel, Move, Outcome, Refusal, View, has_yarn_to_spare }
@@ -735,13 +736,17 @@ pub fn watch_the_clock() {
       state => state.matches.keys_where((_, game) => game.is_overdue(now)),
     )
     for match_id in overdue {
-      tasks.isolated(
-        () => shared_state.change(Shared, (state, tx) => state.call_time(edit tx, match_id, now))
-      ) catch why {
+      tasks.isolated(() => end_if_overdue(match_id, now)) catch why {
         Log.line("couldn't end an overdue duel: {why}")
       }
     }
   }
+}
+
+fn end_if_overdue(match_id: MatchId, now: MonotonicTime) {
+  claim before Hall.end_match(_, _, _, _) { last listener.is_stopping() returned false }
+
+  shared_state.change(Shared, (state, tx) => state.call_time(edit tx, match_id, now))
 }
 
 fn Hall.call_time(edit self, edit tx: Tx, match_id: MatchId, now: MonotonicTime) {

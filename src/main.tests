@@ -1388,3 +1388,86 @@ test "both hear the verdict of a duel that ended just before a shutdown" with sc
       .ends_with("Your rival wins, since a tie goes to the center{verdict_end}{goodbye}")
   })
 }
+
+test "no line starts a duel or moves one on during a shutdown, wherever its player is"
+    with scenarios {
+  name = each("ann", "bob", "solo", "waiting", "lobby")
+  line = each("wind 1", "wind 9", "knit hat", "unravel", "resign", "play", "play wool", "solo")
+  with_server(() => {
+    start_duel()
+    _ = send("solo", "solo\n")
+    _ = send("waiting", "play wool\n")
+    _ = send("lobby", "solo\nresign\n")
+    expect send(name, line) == ""
+    _ = tasks.all(
+      () => send_sigterm(),
+      () => {
+        wait(500ms)
+        expect last_words(name, "\n") == goodbye
+      },
+    )
+
+    for other in ["ann", "bob", "solo", "waiting", "lobby"] {
+      expect other == name or receive(other) == goodbye
+    }
+  })
+}
+
+test "time isn't called during a shutdown" with scenarios {
+  with_server(() => {
+    start_duel()
+    expect send(each("ann", "bob"), "wi") == ""  // The shutdown waits for the rest.
+    wait(297s)
+    send_sigterm()
+    expect receive("ann") == goodbye and receive("bob") == goodbye
+  })
+}
+
+// With `only: []` there are no faults, and just the order of the server's tasks changes.
+test "whenever a shutdown comes as a duel ends, both hear the verdict or neither does"
+    with scenarios {
+  set_time_limit(120s)
+  line = each("wind 6\n", "resign\n")
+  typed = each("", "wi", "say hi\n")
+  with_server(() => {
+    play_to_last_move()
+    (_, heard) = simulate(
+      only: [],
+      () => tasks.all(
+        () => send_sigterm(),
+        () => tasks.map([("ann", typed), ("bob", line)], ((name, text)) => last_words(name, text)),
+      ),
+    )
+
+    expect heard[0].contains(verdict_end) == heard[1].contains(verdict_end)
+    expect heard.all(text => text.ends_with(goodbye))
+  })
+}
+
+// Ann's replies come close to filling her socket, or more than fill it. So her connection is held
+// up in a reply, in the news of Bob's move, in the verdict or not at all.
+test "a player who is behind in reading hears the verdict ahead of any goodbye" with scenarios {
+  set_time_limit(120s)
+  size = each(63_000, 64_000, 64_500, 65_000, 65_250, 65_500, 66_000, 100_000)
+  last_line = each("", "wi", "wind 1\n", "quit\n")
+  with_server(() => {
+    ann = start_duel_with_silent_ann()
+    _ = Net.write(ann, "wind 1\n")
+    _ = read_all(ann)
+    _ = Net.write(ann, "x\n".repeat(size / not_a_command.size))
+    wait(1s)
+    _ = send("bob", "wind 1\n")
+    expect send("bob", "resign\n").ends_with(verdict_end)
+    _ = Net.write(ann, last_line)
+    (_, start) = tasks.all(
+      () => send_sigterm(),
+      () => {
+        wait(500ms)
+        read_all(ann)
+      },
+    )
+
+    heard = (start + read_all(ann)).replace(not_a_command, "").replace(not_in_a_duel, "")
+    expect heard.ends_with(verdict_end + if last_line == "quit\n" { "Goodbye.\n" } else { goodbye })
+  })
+}

@@ -6,7 +6,7 @@ import server/listener
 import ./backlog { Watched }
 import ./board { Ink }
 import ./command
-import ./hall { PlayerId, Shared }
+import ./hall { Hall, PlayerId, Shared }
 import ./screen
 
 const max_line_size = 256
@@ -29,6 +29,8 @@ expect options.limits.memory <= options.memory_per_connection
 unique type Guest { id: PlayerId } cleanup leave(id)
 
 fn leave(id: PlayerId) {
+  claim before Hall.end_match(_, _, _, _) { last listener.is_stopping() returned false }
+
   Watched.remove(id)
 
   // A shutdown sends players away one by one, which mustn't give the duel to whoever goes last.
@@ -38,11 +40,20 @@ fn leave(id: PlayerId) {
 
 pub fn handle_connection(edit connection: listener.Connection) {
   guest = Guest { id: shared_state.change(Shared, (state, _) => state.enter()) }
-  id = guest.id
-  Watched.add(id, connection.socket)
+  Watched.add(guest.id, connection.socket)
+  connection.send(screen.welcome)
+  run_commands(edit connection, guest.id)
+}
+
+// Returns when the player quits.
+fn run_commands(edit connection: listener.Connection, id: PlayerId) {
+  // Once a shutdown has begun, no duel starts, moves on or ends.
+  claim before Hall.start_match(_, _, _, _) { last listener.is_stopping() returned false }
+  claim before Hall.take_turn(_, _, _, _, _) { last listener.is_stopping() returned false }
+  claim before Hall.end_match(_, _, _, _) { last listener.is_stopping() returned false }
+
   var ink = Ink.plain, is_in_long_line = false
   var kept_until = Clock.monotonic()  // No silence closes the connection before this.
-  connection.send(screen.welcome)
   loop {
     for notice in shared_state.change(Shared, (state, _) => state.take_notices(id)) {
       if notice is :ended(_, _, _) { kept_until = Clock.monotonic() + options.idle_timeout }
