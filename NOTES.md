@@ -26,6 +26,7 @@ None.
 13. However much my rival talks, at most ten of their remarks reach me in one turn.
 14. Every line that has my rival's words is marked as theirs and fits in 80 columns. Joined up, a
     remark's parts are just what they typed.
+15. If my rival hears a verdict, so do I, so long as I'm connected and reading.
 
 ## Other rules
 - Work unravels newest first, and waste comes back along with rows, so a player may scout ahead.
@@ -78,5 +79,9 @@ None.
 - The strand is laid out after a forfeit too, and both players then return to the lobby.
 - Outside a duel, a connection that's silent for 30 minutes is closed, even if it's waiting for a rival.
   The 30 minutes start afresh when its duel ends, however it ends.
-- A shutdown says goodbye to everyone and doesn't wait for duels to finish. Nobody forfeits by
-  leaving once it has begun. A half-typed line or unread replies delay it by up to four seconds.
+- `quit` in a duel is leaving it: the player hears just "Goodbye.", and their rival hears the verdict.
+- A shutdown says goodbye to everyone and doesn't wait for duels to finish. A half-typed line or unread
+  replies delay it by up to four seconds.
+- Once a shutdown has begun, no duel starts, moves on or ends. A move, `resign`, `play` or `solo` gets just
+  the goodbye, and any lines after it get no reply. Time isn't called, and nobody forfeits by leaving.
+  The verdict of a duel that ended before then comes ahead of the goodbye.

@@ -118,11 +118,15 @@ cutting off your connection, which would forfeit your duel.
   of them do. Your total, on either board and in the outcome, is the sum over your own patterns.
 - When the ends meet, the higher total wins, and a tie goes to the center.
 - If you resign, leave or run out of time, a rival who's a person is told that they've won. Unless
-  you've left, you're told that you've lost. Noticing a hang-up, and not counting one during a
-  shutdown, are only tested.
+  you've left, you're told that you've lost. Noticing a hang-up is only tested.
 - Each turn's deadline is five minutes after it begins, and no `look` or `play` moves it. The hall
   calls time only when the time that it's given has reached the deadline. Watching the clock is only
   tested.
+
+**Shutting down**
+- A command, a hang-up or the clock starts a duel, plays a move or ends a duel only if the server was last
+  found not to be shutting down. That this was found just beforehand is only tested, and so is sending an
+  earlier verdict ahead of the goodbye.
 
 **Secrets**
 - Your board shows nothing of the ball's colors beyond your next six stitches. Of your rival's patterns
@@ -162,8 +166,8 @@ cutting off your connection, which would forfeit your duel.
 
 ## What's only tested
 
-Everything around those rules: reading commands, the shape of the deal, the timers, shutting down,
-putting notices into words, marking where each stitch went, and sending each outbox to its own
+Everything around those rules: reading commands, the shape of the deal, the timers, the rest of a
+shutdown, putting notices into words, marking where each stitch went, and sending each outbox to its own
 connection.
 
 - Whole duels, both random and careful, are played on a simulated network and replayed in a plain
@@ -177,6 +181,8 @@ connection.
 - A player who is flooded with remarks, and reads none, has to keep their connection and be able to
   play the duel out, and then hears just those that were passed on. A script tries that on real sockets
   too. Two players who talk at once, and keep reading, have to hear every remark.
+- When a shutdown comes as a duel ends, both players have to hear the verdict or neither. That's tried in
+  simulated races, with a player who is behind in reading, and by a script that stops the built server.
 - A script plays a hundred duels of about the greatest length at once on the built server, and then a
   hundred against hard beside a duel between people. Another fills it with clients who never read, and
   checks that the duels beside them go on. A third takes every place, and checks that newcomers displace

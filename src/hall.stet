@@ -746,6 +746,7 @@ pub fn watch_the_clock() {
 fn end_if_overdue(match_id: MatchId, now: MonotonicTime) {
   claim before Hall.end_match(_, _, _, _) { last listener.is_stopping() returned false }
 
+  if listener.is_stopping() { return }  // One of its players may have been sent away already.
   shared_state.change(Shared, (state, tx) => state.call_time(edit tx, match_id, now))
 }
 

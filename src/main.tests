@@ -190,7 +190,7 @@ test "a player who is sent away by a shutdown doesn't forfeit" with scenarios {
       () => send_sigterm(),
       () => {
         wait(300ms)
-        expect send("bob", "nd 1\n") == "It's your rival's turn.\n{goodbye}"
+        expect send("bob", "nd 1\n") == goodbye
       },
     )
 

@@ -34,7 +34,7 @@ fn leave(id: PlayerId) {
   Watched.remove(id)
 
   // A shutdown sends players away one by one, which mustn't give the duel to whoever goes last.
-  if listener.is_draining() { return }
+  if listener.is_stopping() { return }
   shared_state.change(Shared, (state, tx) => state.leave(edit tx, id))
 }
 
@@ -42,30 +42,37 @@ pub fn handle_connection(edit connection: listener.Connection) {
   guest = Guest { id: shared_state.change(Shared, (state, _) => state.enter()) }
   Watched.add(guest.id, connection.socket)
   connection.send(screen.welcome)
-  run_commands(edit connection, guest.id)
+  var ink = Ink.plain
+  run_commands(edit connection, guest.id, edit ink) catch :draining {
+    // The listener may have canceled this task. What it sends here fits in the shutdown's time.
+    _ = tasks.uncanceled(500ms, () => send_notices(edit connection, guest.id, ink))
+    fail listener.EndReason.draining
+  }
 }
 
 // Returns when the player quits.
-fn run_commands(edit connection: listener.Connection, id: PlayerId) {
+fn run_commands(edit connection: listener.Connection, id: PlayerId, edit ink: Ink) {
   // Once a shutdown has begun, no duel starts, moves on or ends.
   claim before Hall.start_match(_, _, _, _) { last listener.is_stopping() returned false }
   claim before Hall.take_turn(_, _, _, _, _) { last listener.is_stopping() returned false }
   claim before Hall.end_match(_, _, _, _) { last listener.is_stopping() returned false }
 
-  var ink = Ink.plain, is_in_long_line = false
+  var is_in_long_line = false
   var kept_until = Clock.monotonic()  // No silence closes the connection before this.
   loop {
-    for notice in shared_state.change(Shared, (state, _) => state.take_notices(id)) {
-      if notice is :ended(_, _, _) { kept_until = Clock.monotonic() + options.idle_timeout }
-      connection.send(screen.notice_text(ink, notice))
-    }
-
-    connection.flush()  // Or replies to a client that types ahead would pile up in its memory.
+    has_duel_ended = send_notices(edit connection, id, ink)
+    if has_duel_ended { kept_until = Clock.monotonic() + options.idle_timeout }
     line = next_line(edit connection, id, kept_until, edit is_in_long_line) else continue
     if line.trim().is_empty() { continue }
 
+    // In a shutdown a rival may have been sent away already, and couldn't hear what came of these.
+    request = command.parse(line)
+    if request is some(:play(_) | :solo(_, _) | :move(_) | :resign) and listener.is_stopping() {
+      fail listener.EndReason.draining
+    }
+
     // People type these lines, so a slip doesn't close the connection.
-    match command.parse(line) {
+    match request {
       some(:play(word)) => shared_state.change(Shared, (state, tx) => state.play(edit tx, id, word))
       some(:solo(level, end)) =>
         shared_state.change(Shared, (state, tx) => state.solo(edit tx, id, level, end))
@@ -79,10 +86,30 @@ fn run_commands(edit connection: listener.Connection, id: PlayerId) {
       }
       some(:rules) => connection.send(screen.rules())
       some(:help) => connection.send(screen.help)
-      some(:quit) => return connection.send("Goodbye.\n")
+      some(:quit) => {
+        _ = send_notices(edit connection, id, ink)  // A verdict may have come with this line.
+        return connection.send("Goodbye.\n")
+      }
       none => connection.send(screen.not_a_command)
     }
   }
+}
+
+// Empties the player's outbox, even of what joins it meanwhile. Returns whether that had a verdict.
+fn send_notices(edit connection: listener.Connection, id: PlayerId, ink: Ink) -> Bool {
+  var has_duel_ended = false
+  loop {
+    for notice in shared_state.change(Shared, (state, _) => state.take_notices(id)) {
+      if notice is :ended(_, _, _) { has_duel_ended = true }
+      connection.send(screen.notice_text(ink, notice))
+    }
+
+    connection.flush()  // Or replies to a client that types ahead would pile up in its memory.
+    if not has_notices(id) { break }
+  }
+
+  connection.mark_idle()  // A shutdown doesn't wait for a connection that is between commands.
+  has_duel_ended
 }
 
 fn say(id: PlayerId, remark: Str) {
@@ -101,7 +128,7 @@ fn say(id: PlayerId, remark: Str) {
 // Once a shutdown has begun, an idle connection is sent nothing but its goodbye.
 fn is_rival_listening(id: PlayerId) -> Bool {
   rival = shared_state.read(Shared, state => state.rival_of(id)) else return false
-  not listener.is_draining() and backlog.has_room(rival)
+  not listener.is_stopping() and backlog.has_room(rival)
 }
 
 // Returns none if there's no line yet, as when a notice comes first, or if the line was too long to
@@ -116,7 +143,6 @@ fn next_line(
   is_seated = shared_state.read(Shared, state => state.is_seated(id))
   grace = kept_until - Clock.monotonic()
   connection.idle_timeout = if is_seated or grace > 0s { forever } else { options.idle_timeout }
-  connection.mark_idle()  // A shutdown doesn't wait for a connection that is between commands.
 
   // The listener counts silence from the last input, which may be long before a duel's end. So its
   // timeout is off for a while after one, and this wait ends in time to turn it on again.
