@@ -37,8 +37,9 @@ None.
 - The player who was waiting gets the outside. A second `play` replaces the word they're waiting on.
 - `solo` takes a level and then an end, and either may be left out. In any duel it's refused as `play`
   is. A player who was waiting stops waiting. `play solo` just waits on that word.
-- The computer moves within a tenth of a second, and before the player's next line is acted on. A
-  refused move, a `look` or a remark gives it no turn, and it never resigns.
+- The computer moves before the player's next line is acted on, and within a tenth of a second while up
+  to a hundred people are playing it at once. A refused move, a `look` or a remark gives it no turn, and
+  it never resigns.
 - The computer takes no connection's place, `play` never pairs anyone with it, and nothing of it is
   kept once its duel is over.
 - Hard has to win at least 800 of 1,000 drawn duels against easy, half from each end. At times it

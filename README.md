@@ -143,7 +143,11 @@ cutting off your connection, which would forfeit your duel.
 - If it's passed on, just you and your present rival are told, with the same text and in order with
   your moves. If it isn't, you alone are told why not.
 - In a duel between people, it's passed on unless your rival was found not to be listening, or has 16
-  notices in their outbox. Finding out whether they're listening is only tested.
+  notices in their outbox, or has been told ten of your remarks in this turn. Finding out whether they're
+  listening is only tested.
+- You're told at most ten of your rival's remarks between one move, or a duel's start, and the next. That
+  goes by a count that's kept by the one function that adds notices. It's proved that it starts afresh
+  when you're told of a move or a start, and only tested that nothing else resets it.
 - A remark that's read from a line is never empty, and has no control character, counting U+2028 to
   U+202E and U+2066 to U+2069. That it's just what you typed is only tested.
 - A remark is split into parts of at most 60 bytes, which join up to the whole of it. Where the breaks
@@ -178,9 +182,11 @@ connection.
 - In such pairs of deals, the computer has to make the same moves until it's shown a difference.
 - Hard has to win 800 of 1,000 duels against easy, and to gamble and unravel at times.
 - Generated runs of requests from four players check that the hall doesn't panic or pile up notices.
-- A player who is flooded with remarks, and reads none, has to keep their connection and be able to
+- A player who is flooded with remarks in every turn, and reads none, has to keep their connection and be able to
   play the duel out, and then hears just those that were passed on. A script tries that on real sockets
   too. Two players who talk at once, and keep reading, have to hear every remark.
+- Generated remarks have to arrive as marked lines that fit in 80 columns, broken where the rule says.
+- After every kind of ending, a silent player has to be kept for 30 minutes, and then closed.
 - When a shutdown comes as a duel ends, both players have to hear the verdict or neither. That's tried in
   simulated races, with a player who is behind in reading, and by a script that stops the built server.
 - A script plays a hundred duels of about the greatest length at once on the built server, and then a
