@@ -88,7 +88,7 @@ The proofs cover the rules of a duel, the computer's choice of move, and the *ha
 of the server that pairs players and runs their duels. They don't rule out a panic in the hall.
 
 Below, you're "told" something once the hall has put a *notice* of it in your *outbox*. Putting that
-into words and sending it are only tested. So are reading your commands, and keeping other clients from
+into words, apart from splitting a remark, and sending it are only tested. So are reading your commands, and keeping other clients from
 cutting off your connection, which would forfeit your duel.
 
 **The yarn**
