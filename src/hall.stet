@@ -326,6 +326,7 @@ fn Hall.start_match(edit self, edit tx: Tx, outside: Knitter, center: Knitter) -
 
   claim has_yarn_to_spare(@matches.at(result).duel)
     and @matches.at(result).duel.whose_turn() == :outside
+  claim not @matches.at(result).duel.is_over()
   claim not (old @matches).has(result)
   claim keeps_others(old self, self, outside.player(), center.player())
   claim every other: MatchId {
