@@ -88,8 +88,8 @@ The proofs cover the rules of a duel, the computer's choice of move, and the *ha
 of the server that pairs players and runs their duels. They don't rule out a panic in the hall.
 
 Below, you're "told" something once the hall has put a *notice* of it in your *outbox*. Putting that
-into words, apart from splitting a remark, and sending it are only tested. So are reading your commands, and keeping other clients from
-cutting off your connection, which would forfeit your duel.
+into words, apart from splitting a remark, and sending it are only tested. So are reading your commands,
+and keeping other clients from cutting off your connection, which would forfeit your duel.
 
 **The yarn**
 - Garments, waste and ball always add up to the original length, with every stitch in its original
@@ -182,9 +182,9 @@ connection.
 - In such pairs of deals, the computer has to make the same moves until it's shown a difference.
 - Hard has to win 800 of 1,000 duels against easy, and to gamble and unravel at times.
 - Generated runs of requests from four players check that the hall doesn't panic or pile up notices.
-- A player who is flooded with remarks in every turn, and reads none, has to keep their connection and be able to
-  play the duel out, and then hears just those that were passed on. A script tries that on real sockets
-  too. Two players who talk at once, and keep reading, have to hear every remark.
+- A player who is flooded with remarks in every turn, and reads none, has to keep their connection and
+  be able to play the duel out, and then hears just those that were passed on. A script tries that on real
+  sockets too. Two players who talk at once, and keep reading, have to hear all ten of each other's remarks.
 - Generated remarks have to arrive as marked lines that fit in 80 columns, broken where the rule says.
 - After every kind of ending, a silent player has to be kept for 30 minutes, and then closed.
 - When a shutdown comes as a duel ends, both players have to hear the verdict or neither. That's tried in
