@@ -6,6 +6,10 @@ import tasks
 import server/scenarios { checkpoint, close, send_sigterm, wait, write_bytes, write_bytes_until }
 import ./dice { Dice }
 import ./model { Model }
+import ./scenes/expected {
+  bad_wind, finish_first, goodbye, not_a_command, not_in_a_duel, paired, rivals_turn, verdict_end,
+  waiting, your_turn,
+}
 
 fn with_server(scenario: fn()) {
   scenarios.run(main, settings: ["--listen", "127.0.0.1:8090"], scenario)
@@ -21,10 +25,6 @@ fn connect(players: [Str]) {
     expect receive(player).starts_with("ONE BALL, TWO KNITTERS\n")
   }
 }
-
-const waiting = "Waiting for a rival... Type `solo` to play the computer instead.\n"
-const goodbye = "The server is shutting down. Goodbye.\n"
-const paired = "You have a rival, and you pull from the"
 
 test "players are paired by the word that they give" with scenarios {
   with_server(() => {
@@ -75,9 +75,8 @@ test "of five players who ask at once, exactly four are paired" with scenarios {
 test "a slip or a long line gets one hint, and the connection stays open" with scenarios {
   with_server(() => {
     connect(["ann"])
-    hint = "That isn't a command. Type `help` for the list.\n"
-    expect send("ann", "\n  \npurl\n") == hint
-    expect send("ann", "play {"x".repeat(5000)}\n") == hint
+    expect send("ann", "\n  \npurl\n") == not_a_command
+    expect send("ann", "play {"x".repeat(5000)}\n") == not_a_command
     expect send("ann", "help\n").contains("play [WORD]")
 
     reply = write_bytes("ann", "quit\nplay\n", 1s)
@@ -128,9 +127,9 @@ fn start_duel() {
 test "a rival is told of each move, but not of its colors or of a refusal" with scenarios {
   with_server(() => {
     start_duel()
-    expect send("bob", "wind 2\n") == "It's your rival's turn.\n"
-    expect send("ann", "wind 7\n") == "You can wind off 1 to 6 stitches.\n"
-    expect send("ann", "play\n") == "Finish this duel first, or `resign`.\n"
+    expect send("bob", "wind 2\n") == rivals_turn
+    expect send("ann", "wind 7\n") == bad_wind
+    expect send("ann", "play\n") == finish_first
     expect receive("bob") == ""
 
     expect send("ann", "knit hat\n").starts_with("You knit a row of your hat.\n")
@@ -165,7 +164,7 @@ test "resigning, quitting or hanging up gives the rival the duel" with scenarios
     )
     expect heard.contains("0 in garments + 0 in waste + 180 in the ball = 180 stitches")
     expect heard.contains("You win by forfeit!")
-    expect send("ann", "wind 1\n") == "You aren't in a duel. Type `play` to find one.\n"
+    expect send("ann", "wind 1\n") == not_in_a_duel
     expect send("ann", "play\n") == waiting
   })
 }
@@ -258,7 +257,7 @@ test "every kind of move gives the rival five minutes, and nothing else buys tim
     expect type_line(0, move).heard[1].contains("Your turn")
     wait(295s)
     _ = send("bob", "play\nplay wool\nlook\nunravel 9\ncolor on\nrules\nhelp\npurl\n\n")
-    expect send("ann", "wind 1\n") == "It's your rival's turn.\n"
+    expect send("ann", "wind 1\n") == rivals_turn
     wait(7s)
     expect receive("ann").starts_with("\nYour rival is out of time.")
   })
@@ -334,7 +333,7 @@ test "the end of a long line is never taken for a command" with scenarios {
     expect send("bob", " ".repeat(each(257, 300, 5000))) == ""
     expect send("ann", "wind 1\n").starts_with("You wind off")
     expect receive("bob").contains("Your turn")
-    expect send("bob", "resign\n") == "That isn't a command. Type `help` for the list.\n"
+    expect send("bob", "resign\n") == not_a_command
     expect send("bob", "{"wind 1".pad_start(256)}\n").starts_with("You wind off")
   })
 }
@@ -536,7 +535,7 @@ fn check_exchange(edit model: Model, exchange: Exchange, stripes: [List<Text>]) 
   expect news.contains(" in the ball. {model.unravels_left(rival)} unravel")
 
   unseen = if model.left() > 6 { "???" } else { "" }
-  expect reply.ends_with("Your end: {model.ahead(mover)}{unseen}\nIt's your rival's turn.\n")
+  expect reply.ends_with("Your end: {model.ahead(mover)}{unseen}\n{rivals_turn}")
   expect news.contains("Your end: {model.ahead(rival)}{unseen}\nYour turn: ")
 }
 
@@ -619,18 +618,14 @@ test "nothing that a player hears depends on hidden yarn or their rival's patter
 test "`look` repeats where a player stands" with scenarios {
   with_server(() => {
     connect(["ann", "bob", "cat"])
-    expect send("cat", "look\nresign\n")
-      == "You aren't in a duel. Type `play` to find one.\n".repeat(2)
+    expect send("cat", "look\nresign\n") == not_in_a_duel.repeat(2)
     expect send("cat", "play silk\nlook\n") == waiting.repeat(2)
     _ = open_duel()
     news = type_line(0, "knit hat").heard[1]
     expect "\nYour rival knits a row of their hat.\n{send("bob", "look\n")}" == news
-    expect send("ann", "look\n").ends_with("\nIt's your rival's turn.\n")
+    expect send("ann", "look\n").ends_with("\n{rivals_turn}")
   })
 }
-
-const not_in_a_duel = "You aren't in a duel. Type `play` to find one.\n"
-const your_turn = "Your turn: knit mitten|hat|scarf, wind 1-6, or unravel [N].\n"
 
 fn solo_opening(level: Str, end: Str) -> Text {
   "\nYou have a rival, the {level} computer, and you pull from the {end}. "
@@ -653,7 +648,7 @@ test "the computer answers a move by itself, but not a refusal or a look" with s
     opening = send("ann", "solo\n")
     expect opening.starts_with("{solo_opening("easy", "outside")}You 0, rival 0. 180 stitches")
     expect opening.ends_with(your_turn)
-    expect send("ann", "wind 7\n") == "You can wind off 1 to 6 stitches.\n"
+    expect send("ann", "wind 7\n") == bad_wind
     expect solo_opening("easy", "outside") + send("ann", "look\n") == opening
 
     heard = send("ann", "wind 2\n")
@@ -676,7 +671,7 @@ test "the computer moves first from the outside, and its duel has to be finished
     heard = send("ann", "{line}\n")
     expect heard.starts_with(solo_opening(level, "center"))
     expect rival_moves_in(heard).size == 1 and heard.ends_with(your_turn)
-    expect send("ann", "solo\nplay\n") == "Finish this duel first, or `resign`.\n".repeat(2)
+    expect send("ann", "solo\nplay\n") == finish_first.repeat(2)
   })
 }
 
@@ -685,10 +680,9 @@ test "other forms of `solo` get the hint, and it's refused in a duel between peo
   with_server(() => {
     start_duel()
     connect(["cat"])
-    expect send("cat", "solo center hard\nsolo medium\n")
-      == "That isn't a command. Type `help` for the list.\n".repeat(2)
+    expect send("cat", "solo center hard\nsolo medium\n") == not_a_command.repeat(2)
     expect send("cat", "play solo\n") == waiting
-    expect type_line(0, "solo").heard == ["Finish this duel first, or `resign`.\n", ""]
+    expect type_line(0, "solo").heard == [finish_first, ""]
   })
 }
 
@@ -714,7 +708,7 @@ test "a solo turn may take five minutes, and then the player forfeits" with scen
     connect(["ann"])
     expect send("ann", "{line}\n").ends_with(your_turn)
     wait(295s)
-    expect send("ann", "look\nwind 7\nsolo\n").ends_with("Finish this duel first, or `resign`.\n")
+    expect send("ann", "look\nwind 7\nsolo\n").ends_with(finish_first)
     wait(7s)
     heard = receive("ann")
     expect heard.starts_with("\nYou are out of time.")
@@ -732,7 +726,6 @@ test "a shutdown in a solo duel says goodbye and names no winner" with scenarios
   })
 }
 
-const verdict_end = "! Type `play` for another duel.\n"
 const someone_is_waiting = "Someone is waiting for a rival. Type `play` to meet them.\n"
 
 test "the welcome and the help mention `solo`" with scenarios {
@@ -906,8 +899,6 @@ test "a hundred solo duels all end, and two people beside them hear only their o
   })
 }
 
-const not_a_command = "That isn't a command. Type `help` for the list.\n"
-
 // What Ann and Bob hear when one of them makes this remark, which fits on one line.
 fn passed_on(player: Int, remark: Str) -> List<Text> {
   heard: List<Text> = ["You say: {remark}\n", marked([remark])]
@@ -940,7 +931,7 @@ test "remarks keep their place among a player's moves" with scenarios {
       == "Your rival says: one\nYour rival says: two\n"
         + "\nYour rival winds off 2 stitches.\n{board}Your rival says: three\n"
     expect heard[0].starts_with("You say: one\nYou say: two\nYou wind off 2 stitches.\n")
-    expect heard[0].ends_with("It's your rival's turn.\nYou say: three\n")
+    expect heard[0].ends_with("{rivals_turn}You say: three\n")
   })
 }
 
@@ -1155,7 +1146,7 @@ test "each player has ten remarks in a turn, and only a move that's played gives
     expect receive("bob") == numbers[..10].map(number => "Your rival says: {number}\n").join("")
     expect type_line(1, "say hello").heard == passed_on(1, "hello")
 
-    expect send("ann", "wind 7\n") == "You can wind off 1 to 6 stitches.\n"
+    expect send("ann", "wind 7\n") == bad_wind
     expect send("ann", "look\n").ends_with(your_turn)
     expect type_line(0, "say 13").heard == [said_enough, ""]
 
