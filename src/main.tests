@@ -1,29 +1,16 @@
-// These tests run the real main on a simulated network and clock, so a wait takes no time and a
-// race can be repeated.
 import net
 import random
 import tasks
-import server/scenarios { checkpoint, close, send_sigterm, wait, write_bytes, write_bytes_until }
+import server/scenarios { checkpoint, close, send_sigterm, wait, write_bytes }
 import ./dice { Dice }
 import ./model { Model }
+import ./scenes/clients {
+  Exchange, connect, last_words, pair_up, play_to_last_move, read_all, receive, send,
+  server_settings, start_duel, start_duel_with_silent_ann, type_line, with_server,
+}
 import ./scenes/expected {
   bad_wind, finish_first, goodbye, not_a_command, not_in_a_duel, paired, rivals_turn, verdict_end,
   waiting, your_turn,
-}
-
-fn with_server(scenario: fn()) {
-  scenarios.run(main, settings: ["--listen", "127.0.0.1:8090"], scenario)
-}
-
-// Sends text on the named connection, which stays open, and returns what arrives within a second.
-fn send(player: Str, text: Str) -> Text { write_bytes(player, text, 1s).bytes().utf8_lossy() }
-
-fn receive(player: Str) -> Text { send(player, "") }
-
-fn connect(players: [Str]) {
-  for player in players {
-    expect receive(player).starts_with("ONE BALL, TWO KNITTERS\n")
-  }
 }
 
 test "players are paired by the word that they give" with scenarios {
@@ -114,14 +101,6 @@ test "a shutdown doesn't wait for a waiting player, and tells them" with scenari
     expect elapsed_ms < 1000
     expect receive("ann") == goodbye
   })
-}
-
-// Ann pulls from the outside, and Bob from the center.
-fn start_duel() {
-  connect(["ann", "bob"])
-  expect send("ann", "play\n") == waiting
-  expect send("bob", "play\n").contains("{paired} center.")
-  expect receive("ann").contains("{paired} outside.")
 }
 
 test "a rival is told of each move, but not of its colors or of a refusal" with scenarios {
@@ -219,7 +198,7 @@ test "a shutdown says goodbye and names no winner, whatever both players are doi
       () => {
         tasks.map(players, ((name, (_, during), delay)) => {
           wait(delay)
-          write_bytes_until(name, during, 5s, reply => reply.is_closed()).bytes().utf8_lossy()
+          last_words(name, during)
         })
       },
     )
@@ -338,24 +317,12 @@ test "the end of a long line is never taken for a command" with scenarios {
   })
 }
 
-// One line that a player typed, and what each of the two then heard.
-data Exchange { player: Int, line: Text, heard: List<Text> }
-
 fn random_move(edit rng: random.Rng) -> Text {
   match rng.below(12) {
     0 => "unravel {rng.below(if rng.below(2) == 0 { 5 } else { 15 })}"
     1..=6 => "wind {rng.below(8)}"
     else => "knit {["mitten", "hat", "scarf"][rng.below(3)]}"
   }
-}
-
-// Player 0 is Ann, and player 1 is Bob.
-fn type_line(player: Int, line: Str) -> Exchange {
-  names = ["ann", "bob"]
-  var heard: List<Text> = ["", ""]
-  heard[player] = send(names[player], "{line}\n")
-  heard[1 - player] = receive(names[1 - player])
-  Exchange { player, line, heard }
 }
 
 // Both players type moves at random, in turn or not, until the ends meet.
@@ -366,12 +333,6 @@ fn play_at_random(seed: Int) -> List<Exchange> {
     exchanges.push(exchange)
     if exchange.heard[0].contains("The ends meet!") { return exchanges }
   }
-}
-
-// Pairs Ann with Bob, and returns what each then hears.
-fn open_duel() -> List<Text> {
-  expect type_line(0, "play").heard == [waiting, ""]
-  type_line(1, "play").heard
 }
 
 // The letters between each pair of brackets.
@@ -399,9 +360,7 @@ test "a player's patterns are no guide to their rival's, or to the next duel's" 
     connect(["ann", "bob"])
     var strands = Set<Text>(), hands = List<List<Text>>()
     for _ in 0..60 {
-      expect send("ann", "play\n") == waiting
-      hands.push(stripes_in(send("bob", "play\n")))
-      hands.push(stripes_in(receive("ann")))
+      hands += pair_up().map(stripes_in)
       strands.add(strand_in(send("bob", "resign\n")))
       _ = receive("ann")
     }
@@ -424,7 +383,7 @@ test "all that both players hear in a whole duel fits the strand that's laid out
     connect(["ann", "bob"])
     var points = 0
     for seed in 0..12 {
-      opening = open_duel()
+      opening = pair_up()
       points += check_duel(opening, play_at_random(seed)).sum()
     }
 
@@ -436,7 +395,7 @@ test "all that both players hear in a whole duel fits the strand that's laid out
 fn with_dice(seed: Int, changed_draw: Int?, scenario: fn()) {
   scenarios.run(
     () => with Random = Dice { seed, changed_draw } { main() },
-    settings: ["--listen", "127.0.0.1:8090"],
+    settings: server_settings,
     () => {
       connect(["ann", "bob"])
       scenario()
@@ -448,7 +407,7 @@ fn with_dice(seed: Int, changed_draw: Int?, scenario: fn()) {
 fn dealt_by(seed: Int, changed_draw: Int?) -> Model {
   var stripes = List<List<Text>>(), strand = ""
   with_dice(seed, changed_draw, () => {
-    stripes = open_duel().map(stripes_in)
+    stripes = pair_up().map(stripes_in)
     strand = strand_in(type_line(0, "resign").heard[0])
   })
 
@@ -461,7 +420,7 @@ test "the high scores of careful play are the model's too" with scenarios {
   for seed in 0..6 {
     var model = dealt_by(seed, none)
     with_dice(seed, none, () => {
-      opening = open_duel()
+      opening = pair_up()
       var exchanges = List<Exchange>()
       while model.left() > 0 {
         (player, line) = model.careful_move()
@@ -576,7 +535,7 @@ fn knowledge_during(take model: Model, script: [(Int, Text)]) -> List<List<Text>
 fn heard_during(seed: Int, changed_draw: Int?, script: [(Int, Text)]) -> List<List<Text>> {
   var heard = List<List<Text>>()
   with_dice(seed, changed_draw, () => {
-    heard.push(open_duel())
+    heard.push(pair_up())
     for (player, line) in script { heard.push(type_line(player, line).heard) }
   })
 
@@ -620,7 +579,7 @@ test "`look` repeats where a player stands" with scenarios {
     connect(["ann", "bob", "cat"])
     expect send("cat", "look\nresign\n") == not_in_a_duel.repeat(2)
     expect send("cat", "play silk\nlook\n") == waiting.repeat(2)
-    _ = open_duel()
+    _ = pair_up()
     news = type_line(0, "knit hat").heard[1]
     expect "\nYour rival knits a row of their hat.\n{send("bob", "look\n")}" == news
     expect send("ann", "look\n").ends_with("\n{rivals_turn}")
@@ -877,7 +836,7 @@ test "a hundred solo duels all end, and two people beside them hear only their o
   with_server(() => {
     connect(["ann", "bob", "cat"])
     expect send("cat", "play wool\n") == waiting
-    opening = open_duel()
+    opening = pair_up()
     (exchanges, solos) = tasks.all(
       () => play_at_random(1),
       () => tasks.map_index(100, number => {
@@ -1027,21 +986,6 @@ fn parts_of_long(remark: Str) -> List<Text> {
 // Sends the remarks all at once, and returns what their sender hears.
 fn say_all(player: Str, remarks: [Text]) -> Text {
   send(player, remarks.map(remark => "say {remark}\n").join(""))
-}
-
-// Pairs Bob with Ann, who is on a bare socket, since `send` would read what's waiting for her.
-fn start_duel_with_silent_ann() -> net.Conn {
-  ann = net.connect("127.0.0.1", 8090)
-  _ = Net.write(ann, "play\n")
-  wait(1s)
-  expect send("bob", "play\n").contains("{paired} center.")
-  ann
-}
-
-fn read_all(socket: net.Conn) -> Text {
-  var bytes = List<u8>()
-  while tasks.limit_waits(1s, () => Net.read(socket, edit bytes, 4096)) is :ok(_) {}
-  bytes.utf8_lossy()
 }
 
 // Ann moves without reading, and Bob says all that he may in each turn, which comes to more than a
@@ -1285,10 +1229,7 @@ test "however a duel ends, the half hour runs from then or from any later byte" 
     expect send("ann", "play\n") == waiting
     wait(28m)
     expect send("bob", "play\n").contains(paired)
-    if ending == "wind 6\n" {
-      for turn in 0..29 { _ = type_line(turn % 2, "wind 6") }
-    }
-
+    if ending == "wind 6\n" { play_to_last_move() }
     _ = send("ann", during)
     wait(if ending == "" { 299s } else { 4m })
     var since = checkpoint()
@@ -1340,21 +1281,11 @@ test "after a duel, lines are read, a hang-up is noticed and a shutdown is promp
   })
 }
 
-// Six stitches are left, and it's Bob's turn.
-fn play_to_last_move() {
-  start_duel()
-  for turn in 0..29 { _ = type_line(turn % 2, "wind 6") }
-}
-
-// Sends the text, and returns all that arrives until the server hangs up.
-fn last_words(player: Str, text: Str) -> Text {
-  write_bytes_until(player, text, 5s, reply => reply.is_closed()).bytes().utf8_lossy()
-}
-
 test "a line that would end the duel gets just the goodbye, once a shutdown has begun"
     with scenarios {
   (before, during) = each(("wind", " 6\n"), ("res", "ign\n"))
   with_server(() => {
+    start_duel()
     play_to_last_move()
     expect send("bob", before) == ""
     _ = tasks.all(
@@ -1371,6 +1302,7 @@ test "a line that would end the duel gets just the goodbye, once a shutdown has 
 
 test "both hear the verdict of a duel that ended just before a shutdown" with scenarios {
   with_server(() => {
+    start_duel()
     play_to_last_move()
     bob_heard = send("bob", "wind 6\n")
     expect bob_heard.ends_with("You win, since a tie goes to the center{verdict_end}")
@@ -1421,6 +1353,7 @@ test "whenever a shutdown comes as a duel ends, both hear the verdict or neither
   line = each("wind 6\n", "resign\n")
   typed = each("", "wi", "say hi\n")
   with_server(() => {
+    start_duel()
     play_to_last_move()
     (_, heard) = simulate(
       only: [],
