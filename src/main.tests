@@ -2,16 +2,20 @@ import net
 import random
 import tasks
 import server/scenarios { checkpoint, close, send_sigterm, wait, write_bytes }
-import ./dice { Dice }
 import ./model { Model }
 import ./scenes/clients {
-  Exchange, connect, last_words, pair_up, play_to_last_move, read_all, receive, send,
-  server_settings, start_duel, start_duel_with_silent_ann, type_line, with_server,
+  Exchange, connect, last_words, pair_up, play_to_last_move, read_all, receive, send, start_duel,
+  start_duel_with_silent_ann, type_line, with_server,
 }
+import ./scenes/deals { dealt_by, with_dice }
 import ./scenes/expected {
   bad_wind, finish_first, goodbye, not_a_command, not_in_a_duel, paired, rivals_turn, verdict_end,
   waiting, your_turn,
 }
+import ./scenes/transcripts {
+  marks_in, points_in, rival_moves_in, rival_words_in, strand_in, stripes_in,
+}
+import ./dice
 
 test "players are paired by the word that they give" with scenarios {
   with_server(() => {
@@ -335,24 +339,6 @@ fn play_at_random(seed: Int) -> List<Exchange> {
   }
 }
 
-// The letters between each pair of brackets.
-fn stripes_in(text: Str) -> List<Text> {
-  text.words().filter_map(word => word.strip_prefix("[")?.strip_suffix("]")).map(each => copy each)
-}
-
-// Adds up the points that are marked on stripes and garments, such as `+4`.
-fn points_in(text: Str) -> Int {
-  text.words().filter_map(word => word.strip_prefix("+")?.to_int()).sum()
-}
-
-// Joins the lines that have nothing but these characters.
-fn lines_made_of(characters: Str, text: Str) -> Text {
-  lines = text.lines().map(line => line.trim())
-  lines.filter(line => line.bytes.all(each => characters.bytes.has(each))).join("")
-}
-
-fn strand_in(text: Str) -> Text { lines_made_of("RYGBP", text) }
-
 // Any two draws may agree by chance, so this counts how often they do. A mitten's stripe allows one
 // of 5 colors, and the others allow one of 10 sets of colors.
 test "a player's patterns are no guide to their rival's, or to the next duel's" with scenarios {
@@ -389,29 +375,6 @@ test "all that both players hear in a whole duel fits the strand that's laid out
 
     expect points > 0
   })
-}
-
-// Runs the real main, which takes its draws from these dice.
-fn with_dice(seed: Int, changed_draw: Int?, scenario: fn()) {
-  scenarios.run(
-    () => with Random = Dice { seed, changed_draw } { main() },
-    settings: server_settings,
-    () => {
-      connect(["ann", "bob"])
-      scenario()
-    },
-  )
-}
-
-// Finds out what these dice deal, by resigning at once.
-fn dealt_by(seed: Int, changed_draw: Int?) -> Model {
-  var stripes = List<List<Text>>(), strand = ""
-  with_dice(seed, changed_draw, () => {
-    stripes = pair_up().map(stripes_in)
-    strand = strand_in(type_line(0, "resign").heard[0])
-  })
-
-  Model(strand, stripes)
 }
 
 // Random moves score only a few points, so these players know the whole deal.
@@ -453,7 +416,7 @@ fn check_duel(opening: [Text], exchanges: [Exchange]) -> List<Int> {
       "You {model.score(player)}, rival {model.score(1 - player)}. {verdict}{how}!"
     )
     expect text.contains(" {180 - model.waste()} in garments + {model.waste()} in waste + 0 in")
-    expect lines_made_of("mhs.MHS-", text) == model.marks(player)
+    expect marks_in(text) == model.marks(player)
     expect stripes_in(text) == stripes[player] + stripes[1 - player]
   }
 
@@ -591,16 +554,6 @@ fn solo_opening(level: Str, end: Str) -> Text {
     + "A turn may take 5 minutes.\n"
 }
 
-// The rival's moves that are announced in `text`, as they'd be typed.
-fn rival_moves_in(text: Str) -> List<Text> {
-  text.lines().filter_map(line => match line.trim_suffix(".").words().list() {
-    ["Your", "rival", "knits", "a", "row", "of", "their", garment] => "knit {garment}"
-    ["Your", "rival", "winds", "off", count, _] => "wind {count}"
-    ["Your", "rival", "unravels", count, _] => "unravel {count}"
-    else => none
-  })
-}
-
 test "the computer answers a move by itself, but not a refusal or a look" with scenarios {
   with_server(() => {
     connect(["ann"])
@@ -651,7 +604,7 @@ test "a player who types ahead of the computer is never out of turn" with scenar
     heard = send("ann", "solo\n{"wind 1\n".repeat(200)}")
     turns = heard.count("You wind off 1 stitch.")
     expect strand_in(heard).size == 180
-    expect lines_made_of("mhs.MHS-", heard).count(".") == turns
+    expect marks_in(heard).count(".") == turns
     tally = heard.lines().first_where(line => line.contains("in garments")) else panic("no tally")
     expect tally.words().filter_map(word => word.to_int())[..3].sum() == 180
     expect heard.contains("The ends meet!") and heard.contains("\n\nYou 0, rival ")
@@ -781,7 +734,7 @@ test "a whole solo duel has the deal, the rules and the ending of any other" wit
       verdict = if player == winner { "You win" } else { "Your rival wins" }
       expect heard.contains("You {model.score(player)}, rival {model.score(1 - player)}. {verdict}")
       expect strand_in(heard) == model.strand()
-      expect lines_made_of("mhs.MHS-", heard) == model.marks(player)
+      expect marks_in(heard) == model.marks(player)
     })
   }
 }
@@ -1008,11 +961,6 @@ fn flood(ann: net.Conn) -> List<Text> {
 
   expect 50 < passed.size < 300
   passed
-}
-
-// What follows the mark, on each line that's marked as the rival's.
-fn rival_words_in(text: Str) -> List<Text> {
-  text.lines().filter_map(line => line.strip_prefix("Your rival says: ")).map(each => copy each)
 }
 
 test "a flood of remarks can't cut off a player who has stepped away" with scenarios {
