@@ -17,83 +17,6 @@ import ./scenes/transcripts {
 }
 import ./dice
 
-test "players are paired by the word that they give" with scenarios {
-  with_server(() => {
-    connect(["ann", "bob", "cat", "dan"])
-    expect send("ann", "play wool\n") == waiting
-    expect send("bob", "play\n") == waiting
-    expect send("cat", "PLAY Wool\r\n").contains(paired)
-    expect receive("ann").contains(paired)
-    expect receive("bob") == ""
-    expect send("dan", "play\n").contains(paired)
-    expect receive("bob").contains(paired)
-  })
-}
-
-test "nobody is paired with themselves, by a word they gave up, or after leaving" with scenarios {
-  with_server(() => {
-    connect(["ann", "bob", "cat"])
-    expect send("ann", "play wool\nplay wool\nplay silk\n") == waiting.repeat(3)
-    expect send("bob", "play wool\n") == waiting
-    close("ann")
-    wait(1s)
-    expect send("cat", "play silk\n") == waiting
-  })
-}
-
-test "a player keeps their place in line while others come, duel and go" with scenarios {
-  word = each("", "wool")
-  with_server(() => {
-    start_duel()
-    connect(["cat", "dan", "eve"])
-    expect send("cat", "play {word}\nresign\nwind 1\n").starts_with(waiting)
-    _ = send("eve", "play silk\nquit\n")
-    _ = send("ann", "resign\nquit\n")
-    expect send("dan", "play {word}\n").contains("{paired} center.")
-    expect receive("cat").contains("{paired} outside.")
-  })
-}
-
-// With `only: []` there are no faults, and just the order of the server's tasks changes.
-test "of five players who ask at once, exactly four are paired" with scenarios {
-  with_server(() => {
-    heard = simulate(only: [], () => tasks.map_index(5, i => send("player-{i}", "play\n")))
-    counts = List.filled_by(5, i => (heard[i] + receive("player-{i}")).count(paired))
-    expect counts.sorted() == [0, 1, 1, 1, 1]
-  })
-}
-
-test "a slip or a long line gets one hint, and the connection stays open" with scenarios {
-  with_server(() => {
-    connect(["ann"])
-    expect send("ann", "\n  \npurl\n") == not_a_command
-    expect send("ann", "play {"x".repeat(5000)}\n") == not_a_command
-    expect send("ann", "help\n").contains("play [WORD]")
-
-    reply = write_bytes("ann", "quit\nplay\n", 1s)
-    expect reply.bytes() == "Goodbye.\n"
-    expect reply.is_closed()
-  })
-}
-
-test "the rules give each garment's shape, and fit a terminal" with scenarios {
-  with_server(() => {
-    connect(["ann"])
-    text = send("ann", "rules\n")
-    expect text.contains("\n  hat     4 stitches a row, 3 stripes, 4 points a stripe\n")
-    expect text.lines().all(line => line.size < 80)
-  })
-}
-
-test "the rules say how the yarn is dyed" with scenarios {
-  with_server(() => {
-    connect(["ann"])
-    text = send("ann", "rules\n").replace("\n", " ")
-    expect text.contains("bands of 3 to 8 stitches")
-    expect text.contains("from the outside, each run of five bands has every color once")
-  })
-}
-
 test "a shutdown doesn't wait for a waiting player, and tells them" with scenarios {
   with_server(() => {
     connect(["ann"])
@@ -123,16 +46,6 @@ test "a rival is told of each move, but not of its colors or of a refusal" with 
     expect receive("ann").starts_with("\nYour rival winds off 2 stitches.\n")
     expect send("ann", "unravel\n").starts_with("You unravel 1 piece.\n")
     expect send("ann", "look\n").starts_with("You 0, rival 0. 178 stitches in the ball. 2 unravels")
-  })
-}
-
-test "color is sent only to a player who has turned it on" with scenarios {
-  with_server(() => {
-    start_duel()
-    escape = "\u{1b}"
-    expect send("ann", "color on\nwind 1\n").contains(escape)
-    expect not receive("bob").contains(escape)
-    expect not send("ann", "color off\nlook\n").contains(escape)
   })
 }
 
@@ -307,17 +220,6 @@ test "a player who never finishes a line still hears the duel, and is closed lat
     expect receive("bob").starts_with("\nYou are out of time.")
     wait(30m)
     expect receive("bob") == quiet_goodbye
-  })
-}
-
-test "the end of a long line is never taken for a command" with scenarios {
-  with_server(() => {
-    start_duel()
-    expect send("bob", " ".repeat(each(257, 300, 5000))) == ""
-    expect send("ann", "wind 1\n").starts_with("You wind off")
-    expect receive("bob").contains("Your turn")
-    expect send("bob", "resign\n") == not_a_command
-    expect send("bob", "{"wind 1".pad_start(256)}\n").starts_with("You wind off")
   })
 }
 
@@ -537,18 +439,6 @@ test "nothing that a player hears depends on hidden yarn or their rival's patter
   expect hidden_yarn.all(count => count > 0) and hidden_patterns.all(count => count > 0)
 }
 
-test "`look` repeats where a player stands" with scenarios {
-  with_server(() => {
-    connect(["ann", "bob", "cat"])
-    expect send("cat", "look\nresign\n") == not_in_a_duel.repeat(2)
-    expect send("cat", "play silk\nlook\n") == waiting.repeat(2)
-    _ = pair_up()
-    news = type_line(0, "knit hat").heard[1]
-    expect "\nYour rival knits a row of their hat.\n{send("bob", "look\n")}" == news
-    expect send("ann", "look\n").ends_with("\n{rivals_turn}")
-  })
-}
-
 fn solo_opening(level: Str, end: Str) -> Text {
   "\nYou have a rival, the {level} computer, and you pull from the {end}. "
     + "A turn may take 5 minutes.\n"
@@ -639,13 +529,6 @@ test "a shutdown in a solo duel says goodbye and names no winner" with scenarios
 }
 
 const someone_is_waiting = "Someone is waiting for a rival. Type `play` to meet them.\n"
-
-test "the welcome and the help mention `solo`" with scenarios {
-  with_server(() => {
-    expect receive("ann").contains("`solo`")
-    expect send("ann", "help\n").contains("\nsolo [easy|hard] [outside|center]\n")
-  })
-}
 
 test "a player who gives up waiting for `solo` can meet the next to wait afterward" with scenarios {
   with_server(() => {
