@@ -53,7 +53,12 @@ pub fn start_duel() {
   _ = pair_up()
 }
 
-// Plays their new duel until six stitches are left, and it's Bob's turn.
+// Asks for a solo duel. Player 0 is at the outside, and the computer is the other one.
+pub fn solo_line(level: Str, player: Int) -> Text {
+  "solo {level} {["outside", "center"][player]}\n"
+}
+
+// Plays Ann and Bob's new duel until six stitches are left, and it's Bob's turn.
 pub fn play_to_last_move() {
   for turn in 0..29 { _ = type_line(turn % 2, "wind 6") }
 }
