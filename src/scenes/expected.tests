@@ -12,3 +12,4 @@ pub const not_a_command = "That isn't a command. Type `help` for the list.\n"
 pub const not_in_a_duel = "You aren't in a duel. Type `play` to find one.\n"
 pub const finish_first = "Finish this duel first, or `resign`.\n"
 pub const bad_wind = "You can wind off 1 to 6 stitches.\n"
+pub const not_passed_on = "Your rival isn't listening just now, so that wasn't passed on.\n"
