@@ -1,7 +1,8 @@
 // Reading lines, and the commands that only show something.
 import server/scenarios { write_bytes }
 import ./clients { connect, pair_up, receive, send, start_duel, type_line, with_server }
-import ./expected { not_a_command, not_in_a_duel, rivals_turn, waiting }
+import ./expected { bad_wind, not_a_command, not_in_a_duel, rivals_turn, waiting }
+import ./transcripts { strand_in }
 
 test "a slip or a long line gets one hint, and the connection stays open" with scenarios {
   with_server(() => {
@@ -24,6 +25,28 @@ test "the end of a long line is never taken for a command" with scenarios {
     expect receive("bob").contains("Your turn")
     expect send("bob", "resign\n") == not_a_command
     expect send("bob", "{"wind 1".pad_start(256)}\n").starts_with("You wind off")
+  })
+}
+
+test "a connection that begins as HTTP does is closed, but a later request is just a slip"
+    with scenarios {
+  with_server(() => {
+    welcome = receive("ann")
+    expect send("ann", "play\n") == waiting
+    reply = write_bytes("browser", "POST / HTTP/1.1\r\nHost: x\r\n\r\nplay\r\n", 1s)
+    expect reply.bytes() == welcome and reply.is_closed()
+    expect receive("ann") == ""
+    expect send("ann", "GET / HTTP/1.1\n") == not_a_command
+    expect send("ann", "look\n") == waiting
+  })
+}
+
+test "`wind` needs a whole number, which may have a sign" with scenarios {
+  with_server(() => {
+    start_duel()
+    for line in ["wind", "wind two", "wind 1.5"] { expect send("ann", "{line}\n") == not_a_command }
+    expect send("ann", "wind -1\n") == bad_wind
+    expect send("ann", "wind +2\n").starts_with("You wind off 2 stitches.\n")
   })
 }
 
@@ -64,12 +87,27 @@ test "`look` repeats where a player stands" with scenarios {
   })
 }
 
+const escape = "\u{1b}"
+
 test "color is sent only to a player who has turned it on" with scenarios {
   with_server(() => {
     start_duel()
-    escape = "\u{1b}"
     expect send("ann", "color on\nwind 1\n").contains(escape)
     expect not receive("bob").contains(escape)
     expect not send("ann", "color off\nlook\n").contains(escape)
+  })
+}
+
+test "color lasts from one duel to the next, and a remark has none" with scenarios {
+  with_server(() => {
+    start_duel()
+    expect send("bob", "color on\n") == "Color is on.\n"
+    expect type_line(0, "say RGB").heard[1] == "Your rival says: RGB\n"
+    heard = type_line(0, "resign").heard
+    expect strand_in(heard[0]).size == 180
+
+    // No stitch of Bob's strand is left as a bare letter.
+    expect heard[1].contains(escape) and strand_in(heard[1]) == ""
+    expect send("bob", "solo\n").contains("Your end: {escape}")
   })
 }

@@ -2,7 +2,10 @@
 import tasks
 import server/scenarios { close, wait, write_bytes }
 import ./clients { receive, send, start_duel, type_line, with_server }
-import ./expected { bad_wind, finish_first, not_in_a_duel, paired, rivals_turn, waiting }
+import ./expected {
+  bad_wind, finish_first, not_in_a_duel, paired, rivals_turn, verdict_end, waiting,
+}
+import ./transcripts { strand_in }
 
 test "a rival is told of each move, but not of its colors or of a refusal" with scenarios {
   with_server(() => {
@@ -36,6 +39,18 @@ test "resigning, quitting or hanging up gives the rival the duel" with scenarios
     expect heard.contains("You win by forfeit!")
     expect send("ann", "wind 1\n") == not_in_a_duel
     expect send("ann", "play\n") == waiting
+  })
+}
+
+test "a player who quits a duel hears just the goodbye, and their rival the verdict"
+    with scenarios {
+  with_server(() => {
+    start_duel()
+    reply = write_bytes("ann", "quit\n", 1s)
+    expect reply.bytes() == "Goodbye.\n" and reply.is_closed()
+    heard = receive("bob")
+    expect heard.starts_with("\nYour rival has left.") and strand_in(heard).size == 180
+    expect heard.ends_with("\nYou 0, rival 0. You win by forfeit{verdict_end}")
   })
 }
 

@@ -17,6 +17,17 @@ test "players are paired by the word that they give" with scenarios {
   })
 }
 
+test "only the case of a word's ASCII letters is ignored" with scenarios {
+  with_server(() => {
+    connect(["ann", "bob", "cat"])
+    expect send("ann", "play été\n") == waiting
+    expect send("bob", "play ÉTÉ\n") == waiting
+    expect send("cat", "play éTé\n").contains("{paired} center.")
+    expect receive("ann").contains("{paired} outside.")
+    expect receive("bob") == ""
+  })
+}
+
 test "nobody is paired with themselves, by a word they gave up, or after leaving" with scenarios {
   with_server(() => {
     connect(["ann", "bob", "cat"])

@@ -325,3 +325,17 @@ test "players who both talk at once, and keep reading, each hear every remark" w
     }
   })
 }
+
+test "a rival who keeps reading hears ten remarks, a move and ten more that come at once"
+    with scenarios {
+  with_server(() => {
+    start_duel()
+    numbers = List.filled_by(20, i => "{i + 1}")
+    lines = numbers.map(number => "say {number}")
+    heard = type_line(0, "{lines[..10].join("\n")}\nwind 1\n{lines[10..].join("\n")}").heard
+    expect heard[0].count("You say: ") == 20
+
+    news = "\nYour rival winds off 1 stitch.\n{send("bob", "look\n")}"
+    expect heard[1] == marked(numbers[..10]) + news + marked(numbers[10..])
+  })
+}

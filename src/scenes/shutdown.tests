@@ -97,6 +97,21 @@ test "a remark during a shutdown is refused, and not silently lost" with scenari
   })
 }
 
+test "a half-typed `look` is answered in a shutdown, but a move and the lines after it aren't"
+    with scenarios {
+  (before, during) = each(("lo", "ok\n"), ("wind", " 1\nlook\n"))
+  with_server(() => {
+    start_duel()
+    board = send("ann", "look\n")
+    expect send("ann", before) == ""
+    since = checkpoint()
+    heard = during_shutdown(500ms, () => last_words("ann", during))
+    expect heard == if before == "lo" { board + goodbye } else { goodbye }
+    expect receive("bob") == goodbye
+    expect since.exit_codes() == [0]
+  })
+}
+
 test "a line that would end the duel gets just the goodbye, once a shutdown has begun"
     with scenarios {
   (before, during) = each(("wind", " 6\n"), ("res", "ign\n"))
