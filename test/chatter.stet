@@ -1,42 +1,24 @@
 // Floods players with the longest remarks on real sockets, whose buffers aren't like a
-// simulation's. The built server's path is in PROGRAM, and a free port in PORT.
-import exec
-import net
-import settings
+// simulation's.
 import tasks
 import server/listener { Connection }
+import ./support/harness { connect, start_duel, start_server, stop_server, wait_for }
 
 const duel_count = 10
 const remarks_per_turn = 10
 const turn_count = 180  // about 500 KB of remarks, which is more than a socket holds
 
 fn main() {
-  program = Env.get("PROGRAM") else panic("PROGRAM isn't set")
-  port = settings.port("PORT") else panic("PORT isn't set")
-  command = exec.any_program(program, ["--listen", "127.0.0.1:{port}"])
-  :started(server) = exec.start(command, exec.Start { output: :pipe, error: :inherit })
-    else panic("the server didn't start")
-  if Exec.stream(server, :output)?.next() is none { panic("the server didn't start") }
-
-  _ = tasks.map_index(duel_count, number => play_flooded_duel(port, "table-{number}"))
-
-  if exec.stop(server, :term, 10s) is not :exited(0) { panic("the server didn't stop cleanly") }
-}
-
-// Reads up to the next line that has `text`.
-fn wait_for(edit player: Connection, text: Str) {
-  while not player.read_line(1024).contains(text) {}
+  server = start_server()
+  _ = tasks.map_index(duel_count, number => play_flooded_duel("table-{number}"))
+  stop_server(server)
 }
 
 // Ann reads nothing until the duel is over. She has to be able to play it all the same, and then to
 // hear just the remarks that Bob was told he'd made.
-fn play_flooded_duel(port: net.Port, word: Str) {
-  first = net.connect("127.0.0.1", port)
-  second = net.connect("127.0.0.1", port)
-  var ann = listener.wrap_outgoing(first.id(), 30s), bob = listener.wrap_outgoing(second.id(), 30s)
-  ann.send("play {word}\n")
-  wait_for(edit ann, "Waiting for a rival")
-  bob.send("play {word}\n")
+fn play_flooded_duel(word: Str) {
+  var ann = connect(), bob = connect()
+  start_duel(edit ann, edit bob, word)
   wait_for(edit bob, "It's your rival's turn.")
 
   var passed = List<Text>()
@@ -48,7 +30,10 @@ fn play_flooded_duel(port: net.Port, word: Str) {
       wait_for(edit bob, "Your turn")
     } else {
       bob.send("wind 1\n")
-      wait_for(edit bob, if turn < turn_count - 1 { "your rival's turn" } else { "The ends meet!" })
+      wait_for(
+        edit bob,
+        if turn < turn_count - 1 { "It's your rival's turn" } else { "The ends meet!" },
+      )
     }
   }
 

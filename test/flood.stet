@@ -1,53 +1,25 @@
 // Fills the built server, which is given little memory, with clients that type without reading.
-// Its path is in PROGRAM, and a free port in PORT.
-import exec
-import net
-import settings
 import sockets
 import tasks
 import server/listener { Connection }
+import ./support/harness { connect, start_duel, start_server, stop_server, wait_for }
 
 const duel_count = 10
 const flooder_count = 150  // more than the server has room for
 
 fn main() {
-  program = Env.get("PROGRAM") else panic("PROGRAM isn't set")
-  port = settings.port("PORT") else panic("PORT isn't set")
-  command = exec.any_program(program, ["--listen", "127.0.0.1:{port}"])
-  memory = exec.EnvVar { name: "STET_MEMORY", value: "16M" }
-  :started(server) = exec.start(command, exec.Start {
-    output: :pipe,
-    error: :inherit,
-    settings: [memory],
-  }) else panic("the server didn't start")
-
-  if Exec.stream(server, :output)?.next() is none { panic("the server didn't start") }
+  server = start_server(memory: "16M")
 
   // The players take their places before the flood, since it leaves none.
-  var seats = List<net.Conn>(), tables = List<List<Connection>>()
-  for _ in 0..2 * duel_count { seats.push(net.connect("127.0.0.1", port)) }
-  for pair in seats.chunks(2) { tables.push(start_duel(pair)) }
+  var tables = List.filled_by(duel_count, _ => [connect(), connect()])
+  for edit players in tables { start_duel(edit players[0], edit players[1]) }
 
   _ = tasks.all(
     () => tasks.each(edit tables, (_, players) => play_slowly(edit players)),
-    () => flood(port),
+    () => flood(),
   )
 
-  if exec.stop(server, :term, 10s) is not :exited(0) { panic("the server didn't stop cleanly") }
-}
-
-// Reads up to the next line that has `text`.
-fn wait_for(edit player: Connection, text: Str) {
-  while not player.read_line(1024).contains(text) {}
-}
-
-fn start_duel(pair: [net.Conn]) -> List<Connection> {
-  var players = pair.map(socket => listener.wrap_outgoing(socket.id(), 60s))
-  players[0].send("play\n")
-  wait_for(edit players[0], "Waiting for a rival")
-  players[1].send("play\n")
-  wait_for(edit players[1], "You have a rival")
-  players
+  stop_server(server)
 }
 
 // Fails if either player is cut off.
@@ -63,10 +35,10 @@ fn play_slowly(edit players: [Connection]) {
   for edit player in players { wait_for(edit player, "The ends meet!") }
 }
 
-fn flood(port: net.Port) {
+fn flood() {
   lines = "rules\n".repeat(30_000)
   _ = tasks.map_index(flooder_count, _ => {
-    socket = net.connect("127.0.0.1", port)
+    socket = connect().socket
     _ = Sockets.set_option(socket, :receive_buffer, :number(2048))
     _ = Net.write_some(socket, lines)
     _ = tasks.sleep(3s)

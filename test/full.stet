@@ -1,10 +1,8 @@
 // Takes every place on the built server, which is given little memory, and checks that newcomers
-// displace nobody. Its path is in PROGRAM, and a free port in PORT.
-import exec
-import net
-import settings
+// displace nobody.
 import tasks
 import server/listener { Connection }
+import ./support/harness { connect, start_server, stop_server, wait_for }
 
 const caller_count = 100  // more than the server has room for
 const full = "The server is full. Try again later."
@@ -19,42 +17,32 @@ const habits: List<(Text, Text)> = [
 ]
 
 fn main() {
-  program = Env.get("PROGRAM") else panic("PROGRAM isn't set")
-  port = settings.port("PORT") else panic("PORT isn't set")
-  command = exec.any_program(program, ["--listen", "127.0.0.1:{port}"])
-  memory = exec.EnvVar { name: "STET_MEMORY", value: "16M" }
-  :started(server) = exec.start(command, exec.Start {
-    output: :pipe,
-    error: :inherit,
-    settings: [memory],
-  }) else panic("the server didn't start")
-
-  if Exec.stream(server, :output)?.next() is none { panic("the server didn't start") }
-
-  var sockets = List<net.Conn>(), players = List<Connection>()
+  server = start_server(memory: "16M")
+  var players = List<Connection>()
   for _ in 0..caller_count {
-    socket = net.connect("127.0.0.1", port)
-    var caller = listener.wrap_outgoing(socket.id(), 30s)
-    if caller.read_line(1024) == full { continue }
+    var caller = connect()
+    if caller.read_line(1024) == full {
+      _ = Net.close(caller.socket)
+      continue
+    }
+
     caller.send(habits[players.size % habits.size].0)
     caller.flush()
     players.push(caller)
-    sockets.push(socket)
   }
 
   _ = tasks.sleep(10s)
-  be_turned_away(port)
+  be_turned_away()
   for at, edit player in players {
     player.send(habits[at % habits.size].1)
-    while not player.read_line(1024).starts_with("Your turn") {}
+    wait_for(edit player, "Your turn")
   }
 
-  if exec.stop(server, :term, 10s) is not :exited(0) { panic("the server didn't stop cleanly") }
+  stop_server(server)
 }
 
-fn be_turned_away(port: net.Port) {
-  socket = net.connect("127.0.0.1", port)
-  var newcomer = listener.wrap_outgoing(socket.id(), 30s)
+fn be_turned_away() {
+  var newcomer = connect()
   if newcomer.read_line(1024) != full { panic("a newcomer got a place on a full server") }
   _ = newcomer.read_some(1) catch :closed { return }
   panic("a newcomer wasn't closed")
