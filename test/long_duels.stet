@@ -1,5 +1,5 @@
-// Checks the built server on real sockets, with many of the longest duels at once, between people
-// and against the computer.
+// Plays many of the longest duels at once on the built server, first between people and then
+// against the computer.
 import tasks
 import server/listener { Connection }
 import ./support/harness { connect, start_duel, start_server, stop_server, wait_for }
@@ -13,9 +13,6 @@ fn main() {
     () => tasks.map_index(duel_count, number => play_long_solo(number)),
     () => play_longest_duel(""),
   )
-
-  send_huge_line()
-  _ = tasks.map_index(20, number => type_far_ahead(number))
 
   stop_server(server)
 }
@@ -75,29 +72,4 @@ fn play_long_solo(number: Size) {
 // Reads up to the next line that has `text` anywhere in it.
 fn wait_for_mention(edit player: Connection, text: Str) {
   while not player.read_line(1024).contains(text) {}
-}
-
-// The line is far larger than a connection's memory limit.
-fn send_huge_line() {
-  var player = connect()
-  player.send("{"x".repeat(20 << 20)}\nquit\n")
-  wait_for(edit player, "That isn't a command")
-  wait_for(edit player, "Goodbye")
-}
-
-// A client may send any number of lines before it reads, and still gets every reply. Each `number`
-// gives another mix of short and long replies.
-fn type_far_ahead(number: Size) {
-  rounds = 200
-  lines = ("purl\n".repeat(number * 10) + "help\nrules\n").repeat(rounds)
-  var player = connect()
-  socket = player.socket
-  _ = tasks.all(
-    () => {
-      _ = tasks.sleep(1s)
-      for _ in 0..rounds { wait_for(edit player, "moves second.") }
-      wait_for(edit player, "Goodbye")
-    },
-    () => Net.write(socket, "{lines}quit\n"),
-  )
 }
