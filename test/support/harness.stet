@@ -5,9 +5,9 @@ import net
 import settings
 import server/listener { Connection }
 
-fn port() -> net.Port { settings.port("PORT") else panic("PORT isn't set") }
+pub fn port() -> net.Port { settings.port("PORT") else panic("PORT isn't set") }
 
-fn server_command(arguments: [Text]) -> Command {
+pub fn server_command(arguments: [Text]) -> Command {
   program = Env.get("PROGRAM") else panic("PROGRAM isn't set")
   exec.any_program(program, arguments)
 }
