@@ -93,32 +93,57 @@ type Step =
   | reconnect
   | stall
 
+// A hall with four players in it, and how many remarks each has read in this turn.
+data Room { hall: Hall, ids: List<PlayerId>, remarks_read: [Int; 4] = [0; 4] }
+
+// The first two players begin in a duel.
+fn Room.new(edit tx: Tx) -> Room {
+  var hall = Hall {}
+  ids = List.filled_by(4, _ => hall.enter())
+  for id in ids[..2] { hall.play(edit tx, id, "") }
+  Room { hall, ids }
+}
+
+// Nothing else takes a player's notices, so every remark is counted. This goes by what they're
+// told, and not by the hall's own count.
+fn Room.read_notices(edit self, chair: Chair) {
+  for notice in @hall.take_notices(@ids[chair]) {
+    match notice {
+      :rival_said(_) => @remarks_read[chair] += 1
+      :started(_, _, _) | :you_moved(_, _) | :rival_moved(_, _) => @remarks_read[chair] = 0
+      else => {}
+    }
+
+    expect @remarks_read[chair] <= 10
+  }
+}
+
 // Takes a step for one player. As their connection does, they read their notices first.
-fn Hall.take_step(edit self, edit tx: Tx, edit ids: [PlayerId], chair: Chair, step: Step) {
-  id = ids[chair]
-  _ = @take_notices(id)
+fn Room.take_step(edit self, edit tx: Tx, chair: Chair, step: Step) {
+  id = @ids[chair]
+  @read_notices(chair)
   match step {
-    :play(has_word) => @play(edit tx, id, if has_word { "wool" } else { "" })
-    :solo(level, end) => @solo(edit tx, id, level, end)
-    :move(move) => @move(edit tx, id, move)
+    :play(has_word) => @hall.play(edit tx, id, if has_word { "wool" } else { "" })
+    :solo(level, end) => @hall.solo(edit tx, id, level, end)
+    :move(move) => @hall.move(edit tx, id, move)
     :race(turns) => for _ in 0..turns % 20 {
       for racer in 0..4 {
-        for length in [6, 1] { @take_step(edit tx, edit ids, racer, :move(:wind(length))) }
+        for length in [6, 1] { @take_step(edit tx, racer, :move(:wind(length))) }
       }
     }
     :say(times, is_listening) => for _ in 0..times % 20 {
-      _ = @take_notices(id)
-      @say(edit tx, id, "hello", is_listening)
+      @read_notices(chair)
+      @hall.say(edit tx, id, "hello", is_listening)
     }
-    :look => @look(edit tx, id)
-    :resign => @resign(edit tx, id)
+    :look => @hall.look(edit tx, id)
+    :resign => @hall.resign(edit tx, id)
     :reconnect => {
-      @leave(edit tx, id)
-      ids[chair] = @enter()
+      @hall.leave(edit tx, id)
+      @ids[chair] = @hall.enter()
     }
     :stall => {
       _ = tasks.sleep(3m)
-      for match_id in @matches.keys() { @call_time(edit tx, match_id, Clock.monotonic()) }
+      for match_id in @hall.matches.keys() { @hall.call_time(edit tx, match_id, Clock.monotonic()) }
     }
   }
 }
@@ -127,47 +152,34 @@ fn Hall.take_step(edit self, edit tx: Tx, edit ids: [PlayerId], chair: Chair, st
 test "whatever four players do, the hall doesn't panic or pile anything up" (
   steps: List<(Chair, Step)>,
 ) {
-  var hall = Hall {}, tx = Tx.for_test()
-  var ids = List.filled_by(4, _ => hall.enter())
-  for id in ids[..2] { hall.play(edit tx, id, "") }
+  var tx = Tx.for_test(), room = Room(edit tx)
   for (chair, step) in steps {
-    hall.take_step(edit tx, edit ids, chair, step)
-    expect not hall.matches.any((_, game) => game.duel.is_over())
-    expect not hall.matches.any((_, game) => game.player(game.duel.whose_turn()) is none)
+    room.take_step(edit tx, chair, step)
+    expect not room.hall.matches.any((_, game) => game.duel.is_over())
+    expect not room.hall.matches.any((_, game) => game.player(game.duel.whose_turn()) is none)
 
     // The most is waiting, the start, the rival's move and the ending. Against the computer, it's
     // the start or the player's own move, the computer's, the ending and that someone is waiting.
-    // Remarks are on top of those.
-    expect not hall.players.any((_, player) => {
+    // Remarks are on top of those. An unread outbox can span the rival's move, and so have more
+    // than a turn's ten, but none joins it once it holds 16 notices.
+    expect not room.hall.players.any((_, player) => {
       remarks = player.outbox.count(notice => notice is :rival_said(_))
       remarks > 16 or player.outbox.size - remarks > 4
     })
   }
 
-  for id in ids { hall.leave(edit tx, id) }
-  expect hall.players.is_empty() and hall.matches.is_empty() and hall.waiting.is_empty()
+  for id in room.ids { room.hall.leave(edit tx, id) }
+  expect room.hall.players.is_empty() and room.hall.matches.is_empty()
+  expect room.hall.waiting.is_empty()
 }
 
-// This goes by what each player is told, and not by the hall's own count.
+// Everyone keeps up here, so it's the limit of ten that stops a talker, and not a full outbox.
 test "whatever four players do, nobody hears over ten remarks in a turn" (
   steps: List<(Chair, Step)>,
 ) {
-  var hall = Hall {}, tx = Tx.for_test(), heard = [0; 4]
-  var ids = List.filled_by(4, _ => hall.enter())
-  for id in ids[..2] { hall.play(edit tx, id, "") }
+  var tx = Tx.for_test(), room = Room(edit tx)
   for (chair, step) in steps {
-    if step is :race(_) { continue }  // It drops the notices of its moves.
-    hall.take_step(edit tx, edit ids, chair, step)
-    for listener, id in ids {
-      for notice in hall.take_notices(id) {
-        match notice {
-          :rival_said(_) => heard[listener] += 1
-          :started(_, _, _) | :you_moved(_, _) | :rival_moved(_, _) => heard[listener] = 0
-          else => {}
-        }
-
-        expect heard[listener] <= 10
-      }
-    }
+    room.take_step(edit tx, chair, step)
+    for reader in 0..4 { room.read_notices(reader) }
   }
 }
