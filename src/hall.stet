@@ -38,35 +38,35 @@ pub type Notice =
   | not_passed_on
   | said_enough
 
-type Place = lobby | waiting(word: Text) | seated(MatchId, End)
+type Status = lobby | waiting(word: Text) | seated(MatchId, End)
 
 // Only remarks need a limit, since a whole outbox has to fit in its connection's memory. That
 // empties it before each command, and otherwise a rival can only add one move, the ending and a
 // line after it before this player has to act.
 data Player {
-  place: Place = :lobby,
+  status: Status = :lobby,
   outbox: List<Notice> = [],
   remarks_heard: Int = 0,  // from their rival, in this turn
 }
 
 // A computer lives in its match, so it has no id or outbox, and it goes when the match does.
-type Knitter = person(PlayerId) | computer(Computer)
+type Contestant = person(PlayerId) | computer(Computer)
 
-fn Knitter.player(self) -> PlayerId? {
+fn Contestant.player(self) -> PlayerId? {
   match self {
     :person(id) => id
     :computer(_) => none
   }
 }
 
-fn Knitter.level(self) -> Level? {
+fn Contestant.level(self) -> Level? {
   match self {
     :person(_) => none
     :computer(rival) => rival.level
   }
 }
 
-data Match { duel: Duel, outside: Knitter, center: Knitter, deadline: MonotonicTime }
+data Match { duel: Duel, outside: Contestant, center: Contestant, deadline: MonotonicTime }
 
 fn next_deadline() -> MonotonicTime {
   claim last Clock.monotonic() returned now and result == now + 5m
@@ -76,12 +76,12 @@ fn next_deadline() -> MonotonicTime {
 
 fn Match.is_overdue(self, now: MonotonicTime) -> Bool { now >= @deadline }
 
-fn Match.knitter(self, end: End) -> read Knitter {
+fn Match.contestant(self, end: End) -> read Contestant {
   if end == :outside { @outside } else { @center }
 }
 
 // Returns none for the computer's end.
-fn Match.player(self, end: End) -> PlayerId? { @knitter(end).player() }
+fn Match.player(self, end: End) -> PlayerId? { @contestant(end).player() }
 
 // Returns none for a duel between people.
 fn Match.solo_player(self) -> PlayerId? {
@@ -96,11 +96,11 @@ fn Match.ask_computer(edit self, end: End) -> Move {
   proved require not @duel.is_over() and @duel.whose_turn() == end
 
   // Its move, and all that it remembers, follow from what it knew and from its own board.
-  claim (old self).knitter(end) is :computer(was)
-    and @knitter(end) is :computer(now)
+  claim (old self).contestant(end) is :computer(was)
+    and @contestant(end) is :computer(now)
     and (now, result) == was.after((old @duel).view(end))
   claim identical(@duel, old @duel) and @deadline == old @deadline
-  claim @knitter(yarn.other(end)) == (old self).knitter(yarn.other(end))
+  claim @contestant(yarn.other(end)) == (old self).contestant(yarn.other(end))
 
   // The move won't be refused.
   claim @duel.after(end, result) is :played(_) by {
@@ -108,8 +108,8 @@ fn Match.ask_computer(edit self, end: End) -> Move {
   }
 
   view = @duel.view(end)
-  edit knitter = if end == :outside { @outside } else { @center }
-  if edit knitter is :computer(rival) { return rival.choose(view) }
+  edit contestant = if end == :outside { @outside } else { @center }
+  if edit contestant is :computer(rival) { return rival.choose(view) }
   panic("that end is a person's")
 }
 
@@ -122,7 +122,7 @@ pub type Hall {
   // A player has a seat just when that duel has them at that end. So nobody is in two duels, plays
   // against themselves, or is left in a duel that has gone.
   claim every id: PlayerId {
-    if @players.get(id)?.place is some(:seated(match_id, end)) {
+    if @players.get(id)?.status is some(:seated(match_id, end)) {
       @matches.get(match_id) is some(game) and game.player(end) == id
     }
   }
@@ -130,7 +130,7 @@ pub type Hall {
   claim every match_id: MatchId {
     if @matches.get(match_id) is some(game) {
       every end: End {
-        if game.player(end) is some(id) { @players.get(id)?.place == :seated(match_id, end) }
+        if game.player(end) is some(id) { @players.get(id)?.status == :seated(match_id, end) }
       }
     }
   }
@@ -145,11 +145,11 @@ pub type Hall {
   // A player is listed under a word just when they're here and waiting on it. So nobody is paired
   // after leaving, or waits where no rival can find them.
   claim every word: Text {
-    if @waiting.get(word) is some(id) { @players.get(id)?.place == :waiting(word) }
+    if @waiting.get(word) is some(id) { @players.get(id)?.status == :waiting(word) }
   }
 
   claim every id: PlayerId {
-    if @players.get(id)?.place is some(:waiting(word)) { @waiting.get(word) == id }
+    if @players.get(id)?.status is some(:waiting(word)) { @waiting.get(word) == id }
   }
 
   // No id is given out twice.
@@ -180,14 +180,14 @@ pub fn Hall.enter(edit self) -> PlayerId {
 
 pub fn Hall.leave(edit self, edit tx: Tx, id: PlayerId) {
   claim not @players.has(id)
-  claim if (old @players).get(id)?.place is some(:seated(match_id, end)) {
+  claim if (old @players).get(id)?.status is some(:seated(match_id, end)) {
     has_forfeited(old self, self, match_id, end, :left)
   } else {
     keeps_duels(old self, self) and keeps_others(old self, self, id, id)
   }
 
   if not @players.has(id) { return }  // A cleanup that was interrupted runs again.
-  if @players.at(id).place is :seated(match_id, end) { @forfeit(edit tx, match_id, end, :left) }
+  if @players.at(id).status is :seated(match_id, end) { @forfeit(edit tx, match_id, end, :left) }
   @stop_waiting(id)
   @players.remove(id)
 }
@@ -195,27 +195,21 @@ pub fn Hall.leave(edit self, edit tx: Tx, id: PlayerId) {
 // Pairs the player with whoever is waiting on the same word, or else has them wait on it.
 pub fn Hall.play(edit self, edit tx: Tx, id: PlayerId, word: Str) {
   claim if (old self).is_seated(id) { only_tells(old self, self, id, :already_in_a_duel) }
-
-  // The duels that are under way carry on as they were.
-  claim every match_id: MatchId {
-    if (old @matches).has(match_id) {
-      identical(@matches.get(match_id), (old @matches).get(match_id))
-    }
-  }
+  claim keeps_duels_under_way(old self, self)
 
   // Whoever waited gets the outside, and nobody else is disturbed.
   claim if not (old self).is_seated(id) {
     if (old @waiting).get(word) is some(rival) and rival != id {
-      @players.get(id)?.place is some(:seated(match_id, :center))
-        and @players.get(rival)?.place == :seated(match_id, :outside)
+      @players.get(id)?.status is some(:seated(match_id, :center))
+        and @players.get(rival)?.status == :seated(match_id, :outside)
         and keeps_others(old self, self, id, rival)
     } else {
-      @players.get(id)?.place == :waiting(word) and keeps_others(old self, self, id, id)
+      @players.get(id)?.status == :waiting(word) and keeps_others(old self, self, id, id)
     }
   }
 
   // A new match has the duel that was just dealt, and its first turn has a full clock.
-  claim if not (old self).is_seated(id) and @players.get(id)?.place is some(:seated(match_id, _)) {
+  claim if not (old self).is_seated(id) and @players.get(id)?.status is some(:seated(match_id, _)) {
     @matches.get(match_id) is some(game)
       and (last Duel.new returned dealt and game.duel == dealt)
       and (last next_deadline() returned deadline and game.deadline == deadline)
@@ -233,7 +227,7 @@ pub fn Hall.play(edit self, edit tx: Tx, id: PlayerId, word: Str) {
     _ = @start_match(edit tx, :person(rival), :person(id))
   } else {
     @waiting.put(word, id)
-    @players.at_to_edit(id).place = :waiting(word)
+    @players.at_to_edit(id).status = :waiting(word)
     @tell(edit tx, id, :waiting)
   }
 }
@@ -241,21 +235,15 @@ pub fn Hall.play(edit self, edit tx: Tx, id: PlayerId, word: Str) {
 // Starts a duel against the computer, with the player at `end`.
 pub fn Hall.solo(edit self, edit tx: Tx, id: PlayerId, level: Level, end: End) {
   claim if (old self).is_seated(id) { only_tells(old self, self, id, :already_in_a_duel) }
-
-  // Nobody else is disturbed, and the duels that are under way carry on as they were.
   claim keeps_others(old self, self, id, id)
-  claim every match_id: MatchId {
-    if (old @matches).has(match_id) {
-      identical(@matches.get(match_id), (old @matches).get(match_id))
-    }
-  }
+  claim keeps_duels_under_way(old self, self)
 
   // The player has the end and the level that they asked for, and it's their turn.
   claim if not (old self).is_seated(id) {
-    @players.get(id)?.place is some(:seated(match_id, seated_end))
+    @players.get(id)?.status is some(:seated(match_id, seated_end))
       and seated_end == end
       and @matches.get(match_id) is some(game)
-      and game.knitter(yarn.other(end)).level() == level
+      and game.contestant(yarn.other(end)).level() == level
       and game.duel.whose_turn() == end
   }
 
@@ -265,36 +253,39 @@ pub fn Hall.solo(edit self, edit tx: Tx, id: PlayerId, level: Level, end: End) {
   }
 
   // The player's first turn has a full clock.
-  claim if not (old self).is_seated(id) and @players.get(id)?.place is some(:seated(match_id, _)) {
+  claim if not (old self).is_seated(id) and @players.get(id)?.status is some(:seated(match_id, _)) {
     @matches.get(match_id) is some(game)
       and (last next_deadline() returned deadline and game.deadline == deadline)
   }
 
   if @is_seated(id) { return @tell(edit tx, id, :already_in_a_duel) }
   @stop_waiting(id)
-  rival: Knitter = :computer(Computer(level, yarn.other(end)))
+  rival: Contestant = :computer(Computer(level, yarn.other(end)))
   match_id = match end {
     :outside => @start_match(edit tx, :person(id), rival)
     :center => @start_match(edit tx, rival, :person(id))
   }
 
   prove @matches.at(match_id).player(end) == id
-  prove @matches.at(match_id).knitter(yarn.other(end)) == rival
+  prove @matches.at(match_id).contestant(yarn.other(end)) == rival
   @let_computer_move(edit tx, match_id)
   prove @matches.has(match_id) and @matches.at(match_id).player(end) == id
-  prove @players.get(id)?.place == :seated(match_id, end)
+  prove @players.get(id)?.status == :seated(match_id, end)
 }
 
 fn Hall.stop_waiting(edit self, id: PlayerId) {
-  :waiting(word) = @players.at(id).place else return
+  :waiting(word) = @players.at(id).status else return
   @waiting.remove(word)
-  @players.at_to_edit(id).place = :lobby
+  @players.at_to_edit(id).status = :lobby
 }
 
-fn Hall.start_match(edit self, edit tx: Tx, outside: Knitter, center: Knitter) -> MatchId {
+// A plain `play` waits on the empty word.
+fn Hall.is_anyone_waiting_on_plain_play(self) -> Bool { @waiting.has("") }
+
+fn Hall.start_match(edit self, edit tx: Tx, outside: Contestant, center: Contestant) -> MatchId {
   proved require outside.player() != center.player()
-  proved require if outside.player() is some(id) { @players.get(id)?.place == :lobby }
-  proved require if center.player() is some(id) { @players.get(id)?.place == :lobby }
+  proved require if outside.player() is some(id) { @players.get(id)?.status == :lobby }
+  proved require if center.player() is some(id) { @players.get(id)?.status == :lobby }
 
   // Each duel has a strand of its own, and each knitter has a draw of their own. If one draw served
   // both, they'd know each other's secret.
@@ -314,8 +305,8 @@ fn Hall.start_match(edit self, edit tx: Tx, outside: Knitter, center: Knitter) -
     and (last next_deadline() returned deadline and game.deadline == deadline)
 
   // Each player is seated, and is told their end, their board and any computer's level.
-  claim if outside.player() is some(id) { @players.get(id)?.place == :seated(result, :outside) }
-  claim if center.player() is some(id) { @players.get(id)?.place == :seated(result, :center) }
+  claim if outside.player() is some(id) { @players.get(id)?.status == :seated(result, :outside) }
+  claim if center.player() is some(id) { @players.get(id)?.status == :seated(result, :center) }
   claim @matches.get(result) is some(game)
     and was_told(old self, self, outside.player(), [
       :started(:outside, center.level(), game.duel.view(:outside)),
@@ -337,8 +328,8 @@ fn Hall.start_match(edit self, edit tx: Tx, outside: Knitter, center: Knitter) -
   match_id = MatchId(@last_id)
   dealt = Duel.new(deal.dye_strand(), deal.draw_patterns(), deal.draw_patterns())
   game = Match { duel: dealt, outside, center, deadline: next_deadline() }
-  if outside.player() is some(id) { @players.at_to_edit(id).place = :seated(match_id, :outside) }
-  if center.player() is some(id) { @players.at_to_edit(id).place = :seated(match_id, :center) }
+  if outside.player() is some(id) { @players.at_to_edit(id).status = :seated(match_id, :outside) }
+  if center.player() is some(id) { @players.at_to_edit(id).status = :seated(match_id, :center) }
   @matches.put(match_id, game)
   @tell_person(
     edit tx,
@@ -377,11 +368,20 @@ spec fn keeps_duels(before: Hall, after: Hall) -> Bool {
   }
 }
 
+// A duel may have begun, but those that were under way carry on as they were.
+spec fn keeps_duels_under_way(before: Hall, after: Hall) -> Bool {
+  every match_id: MatchId {
+    if before.matches.has(match_id) {
+      identical(after.matches.get(match_id), before.matches.get(match_id))
+    }
+  }
+}
+
 // Nothing has changed, apart from this player's outbox and their count of remarks.
 spec fn touches_outbox_only(before: Hall, after: Hall, id: PlayerId) -> Bool {
   keeps_duels(before, after)
     and keeps_others(before, after, id, id)
-    and after.players.get(id)?.place == before.players.get(id)?.place
+    and after.players.get(id)?.status == before.players.get(id)?.status
 }
 
 // The player has been told this, and nothing else has happened.
@@ -447,18 +447,18 @@ spec fn has_answered(
   next: Duel,
 ) -> Bool {
   is_kept(after, match_id, next)
-    and (next.is_over() or after.matches.get(match_id)?.knitter(end) == :computer(rival))
+    and (next.is_over() or after.matches.get(match_id)?.contestant(end) == :computer(rival))
 }
 
 pub fn Hall.move(edit self, edit tx: Tx, id: PlayerId, move: Move) {
   claim if not (old self).is_seated(id) { only_tells(old self, self, id, :not_in_a_duel) }
-  claim if (old @players).get(id)?.place is some(:seated(match_id, _)) {
+  claim if (old @players).get(id)?.status is some(:seated(match_id, _)) {
     touches_only(old self, self, match_id)
   }
 
   // The move is played as it was asked for, at the player's own end, and this is all that the two
   // are told of it. A refusal doesn't restart the clock, and the rival doesn't hear of it.
-  claim if (old @players).get(id)?.place is some(:seated(match_id, end))
+  claim if (old @players).get(id)?.status is some(:seated(match_id, end))
       and (old @matches).get(match_id) is some(game) {
     rival_end = yarn.other(end)
     rival = game.player(rival_end)
@@ -472,9 +472,9 @@ pub fn Hall.move(edit self, edit tx: Tx, id: PlayerId, move: Move) {
   }
 
   // If that leaves the computer to move, it does so just once, from what it knew and its own board.
-  claim if (old @players).get(id)?.place is some(:seated(match_id, end))
+  claim if (old @players).get(id)?.status is some(:seated(match_id, end))
       and (old @matches).get(match_id) is some(game)
-      and game.knitter(yarn.other(end)) is :computer(was)
+      and game.contestant(yarn.other(end)) is :computer(was)
       and game.duel.after(end, move) is :played(next)
       and not next.is_over() {
     heard = outbox_of(old self, id) + [:you_moved(move, next.view(end))]
@@ -485,24 +485,24 @@ pub fn Hall.move(edit self, edit tx: Tx, id: PlayerId, move: Move) {
       and outbox_of(self, id)
         == heard
           + [:rival_moved(answer, last.view(end))]
-          + last_notices(last, end, :ends_met, @waiting.has(""))
+          + last_notices(last, end, :ends_met, has_plain_wait(self))
   }
 
   // A player is never left waiting for the computer.
-  claim if (old @players).get(id)?.place is some(:seated(match_id, end))
+  claim if (old @players).get(id)?.status is some(:seated(match_id, end))
       and (old @matches).get(match_id)?.duel.whose_turn() == end
       and @matches.get(match_id) is some(game) {
     game.player(game.duel.whose_turn()) is not none
   }
 
   // Every move that's played, of whatever kind, gives the rival a full clock.
-  claim if (old @players).get(id)?.place is some(:seated(match_id, end))
+  claim if (old @players).get(id)?.status is some(:seated(match_id, end))
       and (old @matches).get(match_id)?.duel.after(end, move) is some(:played(_))
       and @matches.get(match_id) is some(game) {
     last next_deadline() returned deadline and game.deadline == deadline
   }
 
-  :seated(match_id, end) = @players.at(id).place else return @tell(edit tx, id, :not_in_a_duel)
+  :seated(match_id, end) = @players.at(id).status else return @tell(edit tx, id, :not_in_a_duel)
   @take_turn(edit tx, match_id, end, move) catch reason {
     return @tell(edit tx, id, :refused(reason))
   }
@@ -511,7 +511,7 @@ pub fn Hall.move(edit self, edit tx: Tx, id: PlayerId, move: Move) {
   prove first.player(end) == id
   prove if @matches.get(match_id) is some(game) {
     game.player(end) == id
-      and game.knitter(yarn.other(end)) == first.knitter(yarn.other(end))
+      and game.contestant(yarn.other(end)) == first.contestant(yarn.other(end))
       and game.duel.whose_turn() == yarn.other(end)
   }
 
@@ -580,7 +580,7 @@ fn Hall.let_computer_move(edit self, edit tx: Tx, match_id: MatchId) {
 
   // It takes one turn, with the move that it chose from its own board.
   claim if (old @matches).get(match_id) is some(game)
-      and game.knitter(game.duel.whose_turn()) is :computer(was) {
+      and game.contestant(game.duel.whose_turn()) is :computer(was) {
     end = game.duel.whose_turn()
     (now, answer) = was.after(game.duel.view(end))
     game.duel.after(end, answer) is :played(next)
@@ -589,7 +589,7 @@ fn Hall.let_computer_move(edit self, edit tx: Tx, match_id: MatchId) {
       and outbox_of(self, id)
         == outbox_of(old self, id)
           + [:rival_moved(answer, next.view(yarn.other(end)))]
-          + last_notices(next, yarn.other(end), :ends_met, @waiting.has(""))
+          + last_notices(next, yarn.other(end), :ends_met, has_plain_wait(self))
   } else {
     identical(self, old self) and next_deadline never called
   }
@@ -605,7 +605,7 @@ fn Hall.let_computer_move(edit self, edit tx: Tx, match_id: MatchId) {
       and (old @matches).get(match_id) is some(was)
       and every end: End {
         game.player(end) == was.player(end)
-          and game.knitter(end).level() == was.knitter(end).level()
+          and game.contestant(end).level() == was.contestant(end).level()
       }
   }
 
@@ -620,7 +620,7 @@ fn Hall.let_computer_move(edit self, edit tx: Tx, match_id: MatchId) {
   if game.player(end) is not none { return }
   spec first = game
   move = @matches.at_to_edit(match_id).ask_computer(end)
-  prove first.knitter(end) is :computer(was) and was.after(first.duel.view(end)).1 == move
+  prove first.contestant(end) is :computer(was) and was.after(first.duel.view(end)).1 == move
   prove @matches.get(match_id) is some(kept)
     and identical(kept.duel, first.duel)
     and every each: End { kept.player(each) == first.player(each) }
@@ -630,9 +630,9 @@ fn Hall.let_computer_move(edit self, edit tx: Tx, match_id: MatchId) {
 
   spec viewer = yarn.other(end)
   prove first.solo_player() is not none and first.solo_player() == first.player(viewer)
-  prove first.knitter(end) is :computer(was)
+  prove first.contestant(end) is :computer(was)
     and if @matches.get(match_id) is some(kept) {
-      kept.knitter(end) == :computer(was.after(first.duel.view(end)).0)
+      kept.contestant(end) == :computer(was.after(first.duel.view(end)).0)
     } else {
       true
     }
@@ -643,14 +643,14 @@ fn Hall.let_computer_move(edit self, edit tx: Tx, match_id: MatchId) {
     and outbox_of(self, id)
       == outbox_of(old self, id)
         + [:rival_moved(move, next.view(viewer))]
-        + last_notices(next, viewer, :ends_met, @waiting.has(""))
+        + last_notices(next, viewer, :ends_met, has_plain_wait(self))
 }
 
 pub fn Hall.look(edit self, edit tx: Tx, id: PlayerId) {
   claim touches_outbox_only(old self, self, id)
   claim remarks_heard_by(self, id) == remarks_heard_by(old self, id)
 
-  notice: Notice = match @players.at(id).place {
+  notice: Notice = match @players.at(id).status {
     :lobby => :not_in_a_duel
     :waiting(_) => :waiting
     :seated(match_id, end) => :looked(@matches.at(match_id).duel.view(end))
@@ -665,23 +665,23 @@ pub fn Hall.say(edit self, edit tx: Tx, id: PlayerId, remark: Str, is_listening:
   // No board, turn or clock changes, and nobody gains or loses a seat or a place in line.
   claim keeps_duels(old self, self)
   claim every anyone: PlayerId {
-    @players.get(anyone)?.place == (old @players).get(anyone)?.place
+    @players.get(anyone)?.status == (old @players).get(anyone)?.status
   }
 
   // Nobody overhears it from outside the player's duel.
   claim every other: PlayerId {
     if other != id and outbox_of(self, other) != outbox_of(old self, other) {
-      @players.get(id)?.place is some(:seated(match_id, end))
-        and @players.get(other)?.place == :seated(match_id, yarn.other(end))
+      @players.get(id)?.status is some(:seated(match_id, end))
+        and @players.get(other)?.status == :seated(match_id, yarn.other(end))
     }
   }
 
   // Either both are told the remark, after all that they've been told so far, or the sender alone
   // is told why not.
   claim if not (old self).is_seated(id) { only_tells(old self, self, id, :not_in_a_duel) }
-  claim if (old @players).get(id)?.place is some(:seated(match_id, end))
+  claim if (old @players).get(id)?.status is some(:seated(match_id, end))
       and (old @matches).get(match_id) is some(game) {
-    match game.knitter(yarn.other(end)) {
+    match game.contestant(yarn.other(end)) {
       :computer(_) => only_tells(old self, self, id, :computer_does_not_chat)
       :person(rival) => if not is_listening or outbox_of(old self, rival).size >= 16 {
         only_tells(old self, self, id, :not_passed_on)
@@ -709,7 +709,7 @@ pub fn Hall.say(edit self, edit tx: Tx, id: PlayerId, remark: Str, is_listening:
 
 // Returns none unless the player is in a duel with a person.
 pub fn Hall.rival_of(self, id: PlayerId) -> PlayerId? {
-  :seated(match_id, end) = @players.at(id).place else return none
+  :seated(match_id, end) = @players.at(id).status else return none
   @matches.at(match_id).player(yarn.other(end))
 }
 
@@ -718,13 +718,13 @@ pub fn Hall.is_rival_backed_up(self, id: PlayerId) -> Bool {
 }
 
 pub fn Hall.resign(edit self, edit tx: Tx, id: PlayerId) {
-  claim if (old @players).get(id)?.place is some(:seated(match_id, end)) {
+  claim if (old @players).get(id)?.status is some(:seated(match_id, end)) {
     has_forfeited(old self, self, match_id, end, :resigned)
   } else {
     only_tells(old self, self, id, :not_in_a_duel)
   }
 
-  :seated(match_id, end) = @players.at(id).place else return @tell(edit tx, id, :not_in_a_duel)
+  :seated(match_id, end) = @players.at(id).status else return @tell(edit tx, id, :not_in_a_duel)
   @forfeit(edit tx, match_id, end, :resigned)
 }
 
@@ -795,7 +795,7 @@ spec fn has_heard_verdict(
 ) -> Bool {
   id = game.player(end) else return true
   after.players.get(id) is some(player)
-    and player.place == :lobby
+    and player.status == :lobby
     and player.outbox.get(player.outbox.size - 1 - Int(hears_of_waiting(before, game, end)))
       is some(:ended(told_end, how, outcome))
     and told_end == end
@@ -824,9 +824,12 @@ fn Hall.forfeit(edit self, edit tx: Tx, match_id: MatchId, end: End, ending: End
   }
 }
 
+// Someone is waiting who gave `play` no word.
+spec fn has_plain_wait(hall: Hall) -> Bool { hall.waiting.has("") }
+
 // Only a solo player is told of someone who is waiting, and never of someone who gave a word.
 spec fn hears_of_waiting(hall: Hall, game: Match, end: End) -> Bool {
-  game.player(yarn.other(end)) is none and hall.waiting.has("")
+  game.player(yarn.other(end)) is none and has_plain_wait(hall)
 }
 
 // What the player at `end` hears if the duel is over.
@@ -861,15 +864,15 @@ fn Hall.end_match(edit self, edit tx: Tx, match_id: MatchId, ending: Ending) {
   prove keeps_duels(old self, self) and keeps_others(old self, self, outside, center)
   prove was_told(old self, self, outside, [:ended(:outside, ending, told)])
   prove was_told(old self, self, center, [:ended(:center, ending, told)])
-  if outside is some(id) { @players.at_to_edit(id).place = :lobby }
-  if center is some(id) { @players.at_to_edit(id).place = :lobby }
+  if outside is some(id) { @players.at_to_edit(id).status = :lobby }
+  if center is some(id) { @players.at_to_edit(id).status = :lobby }
   @matches.remove(match_id)
-  if @waiting.has("") {
+  if @is_anyone_waiting_on_plain_play() {
     @tell_person(edit tx, game.solo_player(), :someone_is_waiting)
   }
 }
 
-pub fn Hall.is_seated(self, id: PlayerId) -> Bool { @players.at(id).place is :seated(_, _) }
+pub fn Hall.is_seated(self, id: PlayerId) -> Bool { @players.at(id).status is :seated(_, _) }
 
 // Wakes the player's connection when there's a notice for it.
 pub fn doorbell(id: PlayerId) -> tasks.Notify { notice_added.derive(Int(id)) }
@@ -881,11 +884,11 @@ spec fn may_hear(hall: Hall, id: PlayerId, notice: Notice) -> Bool {
   seat = seat_of(hall, id)
   match notice {
     :started(told_end, _, view) =>
-      seat is some(Seat { duel: game, end }) and told_end == end and view == game.view(end)
+      seat is some(Seat { duel, end }) and told_end == end and view == duel.view(end)
     :you_moved(_, view) | :rival_moved(_, view) | :looked(view) =>
-      seat is some(Seat { duel: game, end }) and view == game.view(end)
+      seat is some(Seat { duel, end }) and view == duel.view(end)
     :ended(told_end, _, outcome) =>
-      seat is some(Seat { duel: game, end }) and told_end == end and game.outcome() == outcome
+      seat is some(Seat { duel, end }) and told_end == end and duel.outcome() == outcome
     :you_said(_) => seat is not none
     :rival_said(_) => seat is not none and remarks_heard_by(hall, id) < 10
     :computer_does_not_chat | :not_passed_on | :said_enough => true
@@ -896,7 +899,7 @@ spec fn may_hear(hall: Hall, id: PlayerId, notice: Notice) -> Bool {
 spec data Seat { duel: Duel, end: End }
 
 spec fn seat_of(hall: Hall, id: PlayerId) -> Seat? {
-  :seated(match_id, end) = (try hall.players.get(id)).place else return none
+  :seated(match_id, end) = (try hall.players.get(id)).status else return none
   Seat { duel: (try hall.matches.get(match_id)).duel, end }
 }
 

@@ -6,7 +6,7 @@ fn Hall.pair_two(edit self, edit tx: Tx) -> (PlayerId, PlayerId, MatchId) {
   players = [@enter(), @enter()]
   for id in players { @play(edit tx, id, "") }
   for id in players { _ = @take_notices(id) }
-  :seated(match_id, _) = @players.at(players[0]).place else panic("they weren't paired")
+  :seated(match_id, _) = @players.at(players[0]).status else panic("they weren't paired")
   (players[0], players[1], match_id)
 }
 
