@@ -8,12 +8,11 @@ import ./deal
 import ./duel { Duel, Move, Outcome, Refusal, View, has_yarn_to_spare }
 import ./yarn { End }
 
-part hall/specs
+part hall/notices, hall/pairing, hall/specs
 
 pub const minutes_per_turn = 5
 const remarks_per_turn = 10  // for each player
 const max_queued = 16        // No remark joins an outbox that has this many notices.
-const notice_added = tasks.Notify.new()
 
 pub shared port Shared = SharedState<Hall>
 
@@ -21,24 +20,6 @@ pub type PlayerId = distinct Int
 type MatchId = distinct Int
 
 pub type Ending = ends_met | resigned | left | out_of_time
-
-// Something that one player is told. Their own connection puts it into words.
-pub type Notice =
-  | waiting
-  | started(End, Level?, View)  // The level is none if the rival is a person.
-  | you_moved(Move, View)
-  | rival_moved(Move, View)
-  | looked(View)
-  | you_said(remark: Text)
-  | rival_said(remark: Text)
-  | ended(End, Ending, Outcome)
-  | someone_is_waiting
-  | refused(Refusal)
-  | not_in_a_duel
-  | already_in_a_duel
-  | computer_does_not_chat
-  | not_passed_on
-  | said_enough
 
 type Status = lobby | waiting(word: Text) | seated(MatchId, End)
 
@@ -192,158 +173,6 @@ pub fn Hall.leave(edit self, edit tx: Tx, id: PlayerId) {
   if @players.at(id).status is :seated(match_id, end) { @forfeit(edit tx, match_id, end, :left) }
   @stop_waiting(id)
   @players.remove(id)
-}
-
-// Pairs the player with whoever is waiting on the same word, or else has them wait on it.
-pub fn Hall.play(edit self, edit tx: Tx, id: PlayerId, word: Str) {
-  claim if (old self).is_seated(id) { only_tells(old self, self, id, :already_in_a_duel) }
-  claim keeps_duels_under_way(old self, self)
-
-  // Whoever waited gets the outside, and nobody else is disturbed.
-  claim if not (old self).is_seated(id) {
-    if (old @waiting).get(word) is some(rival) and rival != id {
-      @players.get(id)?.status is some(:seated(match_id, :center))
-        and @players.get(rival)?.status == :seated(match_id, :outside)
-        and keeps_others(old self, self, id, rival)
-    } else {
-      @players.get(id)?.status == :waiting(word) and keeps_others(old self, self, id, id)
-    }
-  }
-
-  // A new match has the duel that was just dealt, and its first turn has a full clock.
-  claim if not (old self).is_seated(id) and @players.get(id)?.status is some(:seated(match_id, _)) {
-    @matches.get(match_id) is some(game)
-      and (last Duel.new returned dealt and game.duel == dealt)
-      and (last next_deadline() returned deadline and game.deadline == deadline)
-  }
-
-  if @is_seated(id) { return @tell(edit tx, id, :already_in_a_duel) }
-  @stop_waiting(id)  // Otherwise a second `play` would pair them with themselves.
-  if @waiting.get(word) is some(rival) {
-    @stop_waiting(rival)
-
-    // Without this step, the proof needs the longer search.
-    prove keeps_others(old self, self, id, rival)
-      and rival != id
-      and (old @waiting).get(word) == rival
-    _ = @start_match(edit tx, :person(rival), :person(id))
-  } else {
-    @waiting.put(word, id)
-    @players.at_to_edit(id).status = :waiting(word)
-    @tell(edit tx, id, :waiting)
-  }
-}
-
-// Starts a duel against the computer, with the player at `end`.
-pub fn Hall.solo(edit self, edit tx: Tx, id: PlayerId, level: Level, end: End) {
-  claim if (old self).is_seated(id) { only_tells(old self, self, id, :already_in_a_duel) }
-  claim keeps_others(old self, self, id, id)
-  claim keeps_duels_under_way(old self, self)
-
-  // The player has the end and the level that they asked for, and it's their turn.
-  claim if not (old self).is_seated(id) {
-    @players.get(id)?.status is some(:seated(match_id, seated_end))
-      and seated_end == end
-      and @matches.get(match_id) is some(game)
-      and game.contestant(yarn.other(end)).level() == level
-      and game.duel.whose_turn() == end
-  }
-
-  // The computer begins by knowing only its level and its end.
-  claim before Hall.start_match(_, _, outside, center) {
-    (if end == :outside { center } else { outside }) == :computer(Computer(level, yarn.other(end)))
-  }
-
-  // The player's first turn has a full clock.
-  claim if not (old self).is_seated(id) and @players.get(id)?.status is some(:seated(match_id, _)) {
-    @matches.get(match_id) is some(game)
-      and (last next_deadline() returned deadline and game.deadline == deadline)
-  }
-
-  if @is_seated(id) { return @tell(edit tx, id, :already_in_a_duel) }
-  @stop_waiting(id)
-  rival: Contestant = :computer(Computer(level, yarn.other(end)))
-  match_id = match end {
-    :outside => @start_match(edit tx, :person(id), rival)
-    :center => @start_match(edit tx, rival, :person(id))
-  }
-
-  prove @matches.at(match_id).player(end) == id
-  prove @matches.at(match_id).contestant(yarn.other(end)) == rival
-  @let_computer_move(edit tx, match_id)
-  prove @matches.has(match_id) and @matches.at(match_id).player(end) == id
-  prove @players.get(id)?.status == :seated(match_id, end)
-}
-
-fn Hall.stop_waiting(edit self, id: PlayerId) {
-  :waiting(word) = @players.at(id).status else return
-  @waiting.remove(word)
-  @players.at_to_edit(id).status = :lobby
-}
-
-// A plain `play` waits on the empty word.
-fn Hall.is_anyone_waiting_on_plain_play(self) -> Bool { @waiting.has("") }
-
-fn Hall.start_match(edit self, edit tx: Tx, outside: Contestant, center: Contestant) -> MatchId {
-  proved require outside.player() != center.player()
-  proved require if outside.player() is some(id) { @players.get(id)?.status == :lobby }
-  proved require if center.player() is some(id) { @players.get(id)?.status == :lobby }
-
-  // Each duel has a strand of its own, and each knitter has a draw of their own. If one draw served
-  // both, they'd know each other's secret.
-  claim Duel.new.calls.size == 1
-  claim before Duel.new(colors, first, second) {
-    draws = deal.draw_patterns.calls
-    (last deal.dye_strand() returned dyed and dyed == colors)
-      and draws.size == 2
-      and draws[0].result == first
-      and draws[1].result == second
-  }
-
-  claim @matches.get(result) is some(game)
-    and game.outside == outside
-    and game.center == center
-    and (last Duel.new returned dealt and game.duel == dealt)
-    and (last next_deadline() returned deadline and game.deadline == deadline)
-
-  // Each player is seated, and is told their end, their board and any computer's level.
-  claim if outside.player() is some(id) { @players.get(id)?.status == :seated(result, :outside) }
-  claim if center.player() is some(id) { @players.get(id)?.status == :seated(result, :center) }
-  claim @matches.get(result) is some(game)
-    and was_told(old self, self, outside.player(), [
-      :started(:outside, center.level(), game.duel.view(:outside)),
-    ])
-    and was_told(old self, self, center.player(), [
-      :started(:center, outside.level(), game.duel.view(:center)),
-    ])
-
-  claim has_yarn_to_spare(@matches.at(result).duel)
-    and @matches.at(result).duel.whose_turn() == :outside
-  claim not @matches.at(result).duel.is_over()
-  claim not (old @matches).has(result)
-  claim keeps_others(old self, self, outside.player(), center.player())
-  claim every other: MatchId {
-    other == result or identical(@matches.get(other), (old @matches).get(other))
-  }
-
-  @last_id += 1
-  match_id = MatchId(@last_id)
-  dealt = Duel.new(deal.dye_strand(), deal.draw_patterns(), deal.draw_patterns())
-  game = Match { duel: dealt, outside, center, deadline: next_deadline() }
-  if outside.player() is some(id) { @players.at_to_edit(id).status = :seated(match_id, :outside) }
-  if center.player() is some(id) { @players.at_to_edit(id).status = :seated(match_id, :center) }
-  @matches.put(match_id, game)
-  @tell_person(
-    edit tx,
-    outside.player(),
-    :started(:outside, center.level(), game.duel.view(:outside)),
-  )
-  @tell_person(
-    edit tx,
-    center.player(),
-    :started(:center, outside.level(), game.duel.view(:center)),
-  )
-  match_id
 }
 
 pub fn Hall.move(edit self, edit tx: Tx, id: PlayerId, move: Move) {
@@ -542,19 +371,6 @@ fn Hall.let_computer_move(edit self, edit tx: Tx, match_id: MatchId) {
         + last_notices(next, viewer, :ends_met, has_plain_wait(self))
 }
 
-pub fn Hall.look(edit self, edit tx: Tx, id: PlayerId) {
-  claim touches_outbox_only(old self, self, id)
-  claim remarks_heard_by(self, id) == remarks_heard_by(old self, id)
-
-  notice: Notice = match @players.at(id).status {
-    :lobby => :not_in_a_duel
-    :waiting(_) => :waiting
-    :seated(match_id, end) => :looked(@matches.at(match_id).duel.view(end))
-  }
-
-  @tell(edit tx, id, notice)
-}
-
 // Passes a remark to the player's rival. It joins the same outbox as their moves, so it keeps its
 // place among them. `is_listening` says whether the rival's connection can take it.
 pub fn Hall.say(edit self, edit tx: Tx, id: PlayerId, remark: Str, is_listening: Bool) {
@@ -718,44 +534,3 @@ fn Hall.end_match(edit self, edit tx: Tx, match_id: MatchId, ending: Ending) {
 }
 
 pub fn Hall.is_seated(self, id: PlayerId) -> Bool { @players.at(id).status is :seated(_, _) }
-
-// Wakes the player's connection when there's a notice for it.
-pub fn doorbell(id: PlayerId) -> tasks.Notify { notice_added.derive(Int(id)) }
-
-// Every notice goes through here, so each caller has to prove that the player may hear it.
-fn Hall.tell(edit self, edit tx: Tx, id: PlayerId, take notice: Notice) {
-  proved require may_hear(self, id, notice)
-  claim only_tells(old self, self, id, old notice)
-
-  edit player = @players.at_to_edit(id)
-  if notice is :rival_said(_) { player.remarks_heard += 1 }
-  if notice is :started(_, _, _) | :you_moved(_, _) | :rival_moved(_, _) {
-    player.remarks_heard = 0
-  }
-
-  player.outbox.push(notice)
-  tx.wake_all(doorbell(id))
-}
-
-// `who` is none for the computer, which is shown its board only when it's asked for a move.
-fn Hall.tell_person(edit self, edit tx: Tx, who: PlayerId?, take notice: Notice) {
-  proved require if who is some(id) { may_hear(self, id, notice) }
-  claim if who is some(id) {
-    only_tells(old self, self, id, old notice)
-  } else {
-    identical(self, old self)
-  }
-
-  if who is some(id) { @tell(edit tx, id, notice) }
-}
-
-pub fn Hall.has_notices(self, id: PlayerId) -> Bool { not @players.at(id).outbox.is_empty() }
-
-pub fn Hall.take_notices(edit self, id: PlayerId) -> List<Notice> {
-  // A player gets their own notices, all of them, in order and just once.
-  claim (old @players).get(id)?.outbox == result and not @has_notices(id)
-  claim touches_outbox_only(old self, self, id)
-  claim remarks_heard_by(self, id) == remarks_heard_by(old self, id)
-
-  replace(edit @players.at_to_edit(id).outbox, [])
-}
