@@ -6,13 +6,12 @@ import server/listener
 import ./computer { Computer, Level }
 import ./deal
 import ./duel { Duel, Move, Outcome, Refusal, View, has_yarn_to_spare }
+import ./player_sockets { PlayerSockets }
 import ./yarn { End }
 
-part hall/pairing, hall/turns, hall/endings, hall/notices, hall/specs
+part hall/pairing, hall/turns, hall/endings, hall/remarks, hall/notices, hall/specs
 
 pub const minutes_per_turn = 5
-const remarks_per_turn = 10  // for each player
-const max_queued = 16        // No remark joins an outbox that has this many notices.
 
 pub shared port Shared = SharedState<Hall>
 
@@ -21,9 +20,6 @@ type MatchId = distinct Int
 
 type Status = lobby | waiting(word: Text) | seated(MatchId, End)
 
-// Only remarks need a limit, since a whole outbox has to fit in its connection's memory. That
-// empties it before each command, and otherwise a rival can only add one move, the ending and a
-// line after it before this player has to act.
 data Player {
   status: Status = :lobby,
   outbox: List<Notice> = [],
@@ -149,64 +145,6 @@ pub fn Hall.leave(edit self, edit tx: Tx, id: PlayerId) {
   if @players.at(id).status is :seated(match_id, end) { @forfeit(edit tx, match_id, end, :left) }
   @stop_waiting(id)
   @players.remove(id)
-}
-
-// Passes a remark to the player's rival. It joins the same outbox as their moves, so it keeps its
-// place among them. `is_listening` says whether the rival's connection can take it.
-pub fn Hall.say(edit self, edit tx: Tx, id: PlayerId, remark: Str, is_listening: Bool) {
-  // No board, turn or clock changes, and nobody gains or loses a seat or a place in line.
-  claim keeps_duels(old self, self)
-  claim every anyone: PlayerId {
-    @players.get(anyone)?.status == (old @players).get(anyone)?.status
-  }
-
-  // Nobody overhears it from outside the player's duel.
-  claim every other: PlayerId {
-    if other != id and outbox_of(self, other) != outbox_of(old self, other) {
-      @players.get(id)?.status is some(:seated(match_id, end))
-        and @players.get(other)?.status == :seated(match_id, yarn.other(end))
-    }
-  }
-
-  // Either both are told the remark, after all that they've been told so far, or the sender alone
-  // is told why not.
-  claim if not (old self).is_seated(id) { only_tells(old self, self, id, :not_in_a_duel) }
-  claim if (old @players).get(id)?.status is some(:seated(match_id, end))
-      and (old @matches).get(match_id) is some(game) {
-    match game.contestant(yarn.other(end)) {
-      :computer(_) => only_tells(old self, self, id, :computer_does_not_chat)
-      :person(rival) => if not is_listening or outbox_of(old self, rival).size >= 16 {
-        only_tells(old self, self, id, :not_passed_on)
-      } else if remarks_heard_by(old self, rival) >= 10 {
-        only_tells(old self, self, id, :said_enough)
-      } else {
-        was_told(old self, self, id, [:you_said(remark)])
-          and was_told(old self, self, rival, [:rival_said(remark)])
-          and remarks_heard_by(self, rival) == remarks_heard_by(old self, rival) + 1
-          and remarks_heard_by(self, id) == remarks_heard_by(old self, id)
-      }
-    }
-  }
-
-  if not @is_seated(id) { return @tell(edit tx, id, :not_in_a_duel) }
-  rival = @rival_of(id) else return @tell(edit tx, id, :computer_does_not_chat)
-  if not is_listening or @is_rival_backed_up(id) { return @tell(edit tx, id, :not_passed_on) }
-  if @players.at(rival).remarks_heard >= remarks_per_turn {
-    return @tell(edit tx, id, :said_enough)
-  }
-
-  @tell(edit tx, rival, :rival_said(remark))
-  @tell(edit tx, id, :you_said(remark))
-}
-
-// Returns none unless the player is in a duel with a person.
-pub fn Hall.rival_of(self, id: PlayerId) -> PlayerId? {
-  :seated(match_id, end) = @players.at(id).status else return none
-  @matches.at(match_id).player(yarn.other(end))
-}
-
-pub fn Hall.is_rival_backed_up(self, id: PlayerId) -> Bool {
-  @rival_of(id) is some(rival) and @players.at(rival).outbox.size >= max_queued
 }
 
 pub fn Hall.is_seated(self, id: PlayerId) -> Bool { @players.at(id).status is :seated(_, _) }

@@ -6,8 +6,8 @@ import cli
 import net
 import tasks
 import server/listener
-import ./backlog { Watched }
 import ./hall { Shared }
+import ./player_sockets { PlayerSockets }
 import ./talk
 
 data Options is cli.Cli {
@@ -17,7 +17,7 @@ data Options is cli.Cli {
 // The exit code is 2 for a bad option, and 1 for any other failure.
 fn main() {
   Options { listen: address } = cli.read<Options>("knitters")
-  with Shared = hall.new(), Watched = backlog.new() {
+  with Shared = hall.new(), PlayerSockets = player_sockets.new() {
     has_listened = listener.serve(
       address.host,
       address.port,

@@ -3,10 +3,10 @@ import net
 import shared_state
 import tasks
 import server/listener
-import ./backlog { Watched }
 import ./board { Ink }
 import ./command
 import ./hall { Hall, PlayerId, Shared }
+import ./player_sockets { PlayerSockets }
 import ./screen
 
 const max_line_size = 256
@@ -31,7 +31,7 @@ unique type Guest { id: PlayerId } cleanup leave(id)
 fn leave(id: PlayerId) {
   claim before Hall.end_match(_, _, _, _) { last listener.is_stopping() returned false }
 
-  Watched.remove(id)
+  PlayerSockets.remove(id)
 
   // A shutdown sends players away one by one, which mustn't give the duel to whoever goes last.
   if listener.is_stopping() { return }
@@ -40,7 +40,7 @@ fn leave(id: PlayerId) {
 
 pub fn handle_connection(edit connection: listener.Connection) {
   guest = Guest { id: shared_state.change(Shared, (state, _) => state.enter()) }
-  Watched.add(guest.id, connection.socket)
+  PlayerSockets.add(guest.id, connection.socket)
   connection.send(screen.welcome)
   var ink = Ink.plain
   run_commands(edit connection, guest.id, edit ink) catch :draining {
@@ -77,7 +77,7 @@ fn run_commands(edit connection: listener.Connection, id: PlayerId, edit ink: In
       some(:solo(level, end)) =>
         shared_state.change(Shared, (state, tx) => state.solo(edit tx, id, level, end))
       some(:move(move)) => shared_state.change(Shared, (state, tx) => state.move(edit tx, id, move))
-      some(:say(remark)) => say(id, remark)
+      some(:say(remark)) => hall.say(id, remark)
       some(:look) => shared_state.change(Shared, (state, tx) => state.look(edit tx, id))
       some(:resign) => shared_state.change(Shared, (state, tx) => state.resign(edit tx, id))
       some(:color(is_on)) => {
@@ -110,25 +110,6 @@ fn send_notices(edit connection: listener.Connection, id: PlayerId, ink: Ink) ->
 
   connection.mark_idle()  // A shutdown doesn't wait for a connection that is between commands.
   has_duel_ended
-}
-
-fn say(id: PlayerId, remark: Str) {
-  // In a burst, a rival who keeps up may still need a moment to empty their outbox.
-  for _ in 0..100 {
-    is_backed_up = shared_state.read(Shared, state => state.is_rival_backed_up(id))
-    if not is_backed_up or not is_rival_listening(id) { break }
-    _ = tasks.sleep(1ms)
-  }
-
-  // Nothing waits between these, so the rival who's checked is the one who gets the remark.
-  is_listening = is_rival_listening(id)
-  shared_state.change(Shared, (state, tx) => state.say(edit tx, id, remark, is_listening))
-}
-
-// Once a shutdown has begun, an idle connection is sent nothing but its goodbye.
-fn is_rival_listening(id: PlayerId) -> Bool {
-  rival = shared_state.read(Shared, state => state.rival_of(id)) else return false
-  not listener.is_stopping() and backlog.has_room(rival)
 }
 
 // Returns none if there's no line yet, as when a notice comes first, or if the line was too long to

@@ -30,11 +30,7 @@ fn Hall.tell(edit self, edit tx: Tx, id: PlayerId, take notice: Notice) {
   claim only_tells(old self, self, id, old notice)
 
   edit player = @players.at_to_edit(id)
-  if notice is :rival_said(_) { player.remarks_heard += 1 }
-  if notice is :started(_, _, _) | :you_moved(_, _) | :rival_moved(_, _) {
-    player.remarks_heard = 0
-  }
-
+  player.remarks_heard = player.remarks_heard_after(notice)
   player.outbox.push(notice)
   tx.wake_all(doorbell(id))
 }
