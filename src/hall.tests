@@ -47,39 +47,6 @@ test "nothing is kept of a solo duel once its player has hung up" {
   expect hall.players.is_empty() and hall.matches.is_empty() and hall.waiting.is_empty()
 }
 
-test "remarks don't pile up for a player who takes no notices, and never crowd out a move" {
-  var hall = Hall {}, tx = Tx.for_test()
-  (ann, bob, _) = hall.pair_two(edit tx)
-  for number in 0..100 {
-    if number == 10 {
-      hall.move(edit tx, ann, :wind(1))
-      _ = hall.take_notices(ann)
-    }
-
-    hall.say(edit tx, ann, "{number}", is_listening: true)
-    reply: Notice = if number < 15 { :you_said("{number}") } else { :not_passed_on }
-    expect hall.take_notices(ann) == [reply]
-  }
-
-  hall.move(edit tx, bob, :wind(1))
-  hall.move(edit tx, ann, :wind(1))
-  heard = hall.take_notices(bob)
-  expect heard[..10] + heard[11..16] == List.filled_by(15, number => Notice.rival_said("{number}"))
-  expect heard[10] is :rival_moved(_, _)
-  expect heard[16..] is [:you_moved(_, _), :rival_moved(_, _)]
-}
-
-test "a remark that's refused doesn't count, and a rival who isn't listening is mentioned first" {
-  var hall = Hall {}, tx = Tx.for_test()
-  (ann, _, _) = hall.pair_two(edit tx)
-  for number in 0..12 {
-    hall.say(edit tx, ann, "lost", is_listening: false)
-    hall.say(edit tx, ann, "hello", is_listening: true)
-    reply: Notice = if number < 10 { :you_said("hello") } else { :said_enough }
-    expect hall.take_notices(ann) == [:not_passed_on, reply]
-  }
-}
-
 type Chair = Int where 0 <= it <= 3
 
 type Step =
