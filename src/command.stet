@@ -15,6 +15,11 @@ pub type Command =
   | help
   | quit
 
+// Whether it can start a duel, move one on or end one. `quit` ends one only as any hang-up does.
+pub fn Command.may_change_a_duel(self) -> Bool {
+  self is :play(_) | :solo(_, _) | :move(_) | :resign
+}
+
 const blanks = ascii_set(" \t")
 
 // Returns none if the line isn't a command. Case and extra spaces matter only inside a remark.

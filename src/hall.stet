@@ -148,3 +148,5 @@ pub fn Hall.leave(edit self, edit tx: Tx, id: PlayerId) {
 }
 
 pub fn Hall.is_seated(self, id: PlayerId) -> Bool { @players.at(id).status is :seated(_, _) }
+
+pub fn is_seated(id: PlayerId) -> Bool { shared_state.read(Shared, state => state.is_seated(id)) }

@@ -49,6 +49,10 @@ fn Hall.tell_person(edit self, edit tx: Tx, who: PlayerId?, take notice: Notice)
 
 pub fn Hall.has_notices(self, id: PlayerId) -> Bool { not @players.at(id).outbox.is_empty() }
 
+pub fn has_notices(id: PlayerId) -> Bool {
+  shared_state.read(Shared, state => state.has_notices(id))
+}
+
 pub fn Hall.take_notices(edit self, id: PlayerId) -> List<Notice> {
   // A player gets their own notices, all of them, in order and just once.
   claim (old @players).get(id)?.outbox == result and not @has_notices(id)

@@ -99,6 +99,23 @@ test "each solo duel starts the half hour afresh too" with scenarios {
   })
 }
 
+test "the half hour runs from a whole line that ends a duel, or that comes after one"
+    with scenarios {
+  later = each("", "look\n", "\n", "play\n", "x".repeat(1000))
+  with_server(() => {
+    expect send("ann", "solo\n").ends_with(your_turn)
+    var since = checkpoint()
+    expect send("ann", "resign\n").ends_with(verdict_end)
+    if later != "" {
+      wait(10m)
+      since = checkpoint()
+      _ = send("ann", later)
+    }
+
+    expect_closed_half_an_hour_after(since, "ann")
+  })
+}
+
 test "after a duel, lines are read, a hang-up is noticed and a shutdown is prompt, as before one"
     with scenarios {
   with_server(() => {
