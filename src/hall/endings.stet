@@ -57,21 +57,7 @@ fn Hall.forfeit(edit self, edit tx: Tx, match_id: MatchId, end: End, ending: End
   claim has_forfeited(old self, self, match_id, end, ending)
 
   @matches.at_to_edit(match_id).duel.forfeit(end)
-  spec game = @matches.at(match_id)
-  prove every each: End {
-    game.player(each) == (old @matches).at(match_id).player(each)
-  }
-
-  spec lost = self
   @end_match(edit tx, match_id, ending)
-  prove touches_only(old self, self, match_id)
-  prove every each: End {
-    has_heard_verdict(lost, self, game, each, ending, yarn.other(end))
-  }
-
-  prove every each: End {
-    has_heard_verdict(old self, self, game, each, ending, yarn.other(end))
-  }
 }
 
 // Tells both players the outcome, and returns them to the lobby.
@@ -95,10 +81,13 @@ fn Hall.end_match(edit self, edit tx: Tx, match_id: MatchId, ending: Ending) {
   spec told = outcome
   @tell_person(edit tx, outside, :ended(:outside, ending, outcome))
   @tell_person(edit tx, center, :ended(:center, ending, outcome))
+
+  // Telling one player left the other alone. Without these steps, the proof takes twice as long.
   prove outside != center
   prove keeps_duels(old self, self) and keeps_others(old self, self, outside, center)
   prove was_told(old self, self, outside, [:ended(:outside, ending, told)])
   prove was_told(old self, self, center, [:ended(:center, ending, told)])
+
   if outside is some(id) { @players.at_to_edit(id).status = :lobby }
   if center is some(id) { @players.at_to_edit(id).status = :lobby }
   @matches.remove(match_id)

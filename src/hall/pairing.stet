@@ -75,11 +75,7 @@ pub fn Hall.solo(edit self, edit tx: Tx, id: PlayerId, level: Level, end: End) {
     :center => @start_match(edit tx, rival, :person(id))
   }
 
-  prove @matches.at(match_id).player(end) == id
-  prove @matches.at(match_id).contestant(yarn.other(end)) == rival
   @let_computer_move(edit tx, match_id)
-  prove @matches.has(match_id) and @matches.at(match_id).player(end) == id
-  prove @players.get(id)?.status == :seated(match_id, end)
 }
 
 fn Hall.stop_waiting(edit self, id: PlayerId) {

@@ -58,24 +58,6 @@ pub fn Hall.move(edit self, edit tx: Tx, id: PlayerId, move: Move) {
     return @tell(edit tx, id, :refused(reason))
   }
 
-  spec first = (old @matches).at(match_id)
-  prove first.player(end) == id
-  prove if @matches.get(match_id) is some(game) {
-    game.player(end) == id
-      and game.contestant(yarn.other(end)) == first.contestant(yarn.other(end))
-      and game.duel.whose_turn() == yarn.other(end)
-  }
-
-  prove if first.duel.after(end, move) returns :played(next) {
-    if not next.is_over() { @matches.get(match_id)?.duel == next }
-  }
-
-  prove if @matches.get(match_id) is some(game) {
-    if game.duel.view(end) returns mine {
-      outbox_of(self, id) == outbox_of(old self, id) + [:you_moved(move, mine)]
-    }
-  }
-
   @let_computer_move(edit tx, match_id)
 }
 
@@ -169,32 +151,10 @@ fn Hall.let_computer_move(edit self, edit tx: Tx, match_id: MatchId) {
   game = @matches.get(match_id) else return  // The player's move may have ended the duel.
   end = game.duel.whose_turn()
   if game.player(end) is not none { return }
-  spec first = game
   move = @matches.at_to_edit(match_id).ask_computer(end)
-  prove first.contestant(end) is :computer(was) and was.after(first.duel.view(end)).1 == move
-  prove @matches.get(match_id) is some(kept)
-    and identical(kept.duel, first.duel)
-    and every each: End { kept.player(each) == first.player(each) }
   @take_turn(edit tx, match_id, end, move) catch _ {
     panic("the computer chooses only moves that are allowed")
   }
-
-  spec viewer = yarn.other(end)
-  prove first.solo_player() is not none and first.solo_player() == first.player(viewer)
-  prove first.contestant(end) is :computer(was)
-    and if @matches.get(match_id) is some(kept) {
-      kept.contestant(end) == :computer(was.after(first.duel.view(end)).0)
-    } else {
-      true
-    }
-
-  prove first.duel.after(end, move) is :played(next) and is_kept(self, match_id, next)
-  prove first.duel.after(end, move) is :played(next)
-    and first.player(viewer) is some(id)
-    and outbox_of(self, id)
-      == outbox_of(old self, id)
-        + [:rival_moved(move, next.view(viewer))]
-        + last_notices(next, viewer, :ends_met, has_plain_wait(self))
 }
 
 // The one place where a computer is shown anything.
