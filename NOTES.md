@@ -52,7 +52,8 @@
 
 ### The computer
 - It moves before the player's next line is acted on, and within a tenth of a second while up to a
-  hundred people are playing it at once. It never resigns.
+  hundred people are playing it at once. A `look` or a refused move gives it no turn, and it never
+  resigns.
 - It takes no connection's place, and `play` never pairs anyone with it.
 
 ### Remarks
@@ -70,10 +71,6 @@
 
 ### Closing a connection
 - A player whose replies have backed up, and who reads none for a minute, is cut off and forfeits.
-- Outside a duel, a connection that's silent for 30 minutes is closed, even if it's waiting for a rival.
-  The 30 minutes start afresh when its duel ends, however it ends.
-- On a full server, anyone who has been welcomed keeps their place, even if they've typed nothing, and
-  newcomers are turned away.
 - A shutdown says goodbye to everyone and doesn't wait for duels to finish. A half-typed line or unread
   replies delay it by up to four seconds.
 - Once a shutdown has begun, no duel starts, moves on or ends. A move, `resign`, `play` or `solo` gets just

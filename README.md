@@ -1,19 +1,52 @@
 # One Ball, Two Knitters
 
-A duel over a single strand of striped yarn. One player pulls from the outside of the ball and the
-other from its center, and each knits garments that need particular colors. It's a TCP server, which
-you play with any line-by-line client.
+This is a game for two, played over a single strand of striped yarn. One player pulls from the outside
+of the ball and the other from its center, and each knits garments that need particular colors. The
+program is a TCP server, and you play a person or the computer with any line-by-line client.
 
-## Running it
+## A first duel
 
-    stet build
-    tmp/main --listen 127.0.0.1:9000
+Build the server and start it:
 
-Each player connects, as with `nc 127.0.0.1 9000`, and types `play`. Friends can find each other by
-typing the same word, as in `play wool`, and `solo` plays the computer. `help` lists the commands,
-`rules` explains the game, and `color on` shows the yarn in color. Duels are kept in memory, and end
-when the server stops.
-The server takes one connection for each 256 KB of its memory, which `STET_MEMORY` can limit.
+    $ stet build
+    $ tmp/main --listen 127.0.0.1:9000
+    listening on 127.0.0.1:9000
+
+In another terminal, connect to it. Type `solo` to play the computer, and then `wind 2` for your first
+move. The colors and the computer's answer depend on the deal.
+
+    $ nc 127.0.0.1 9000
+    ONE BALL, TWO KNITTERS
+    Type `play` to meet a rival, `rules` to learn the game, or `help` for commands.
+    To play the computer, type `solo`.
+    In a terminal, `color on` shows the yarn in color.
+    solo
+
+    You have a rival, the easy computer, and you pull from the outside. A turn may take 5 minutes.
+    You 0, rival 0. 180 stitches in the ball. 3 unravels left.
+      mitten [R] ... ...  [P] ... ...
+      hat    [GB] .... ....  [RY] .... ....  [BP] .... ....
+      scarf  [RGP] ........ ........  [YGB] ........ ........
+      Your end: GGGGGR???
+    Your turn: knit mitten|hat|scarf, wind 1-6, or unravel [N].
+    wind 2
+    You wind off 2 stitches.
+      Your end: GGGRRR???
+    It's your rival's turn.
+
+    Your rival winds off 6 stitches.
+    You 0, rival 0. 172 stitches in the ball. 3 unravels left.
+      mitten [R] ... ...  [P] ... ...
+      hat    [GB] .... ....  [RY] .... ....  [BP] .... ....
+      scarf  [RGP] ........ ........  [YGB] ........ ........
+      Behind you, newest first: waste GG
+      Your end: GGGRRR???
+    Your turn: knit mitten|hat|scarf, wind 1-6, or unravel [N].
+
+Each letter is a color, and each pair of brackets has the colors that one stripe allows.
+
+To play a person, both of you connect and type `play`. Whoever waited gets the outside. Friends can find
+each other by typing the same word, as in `play wool`.
 
 ## The game
 
@@ -42,32 +75,26 @@ gamble. This one was lost on its last stitch, which shows in lower case:
       Your end: RRRRRR???
 
 When the ends meet, the whole strand is laid out and the higher score wins. A tie goes to the center.
-You forfeit if you resign, hang up or take more than five minutes over a turn.
+You forfeit if you resign, hang up or take more than five minutes over a turn. A move that's refused
+doesn't use up your turn or restart its clock.
 
 ## Talking
 
 `say TEXT` passes a remark to your rival, on either turn. You hear `You say: TEXT`, and they hear
 `Your rival says: TEXT`. It's the rest of the line as you typed it, without the spaces and tabs at its
-ends, and may be any UTF-8 text that has no control character. The whole line has to fit in 256 bytes.
-Talking isn't a move and doesn't stop the clock. The computer doesn't chat.
+ends. A remark of over 60 bytes reaches them as several lines that each begin that way, though a terminal
+of under 80 columns may still wrap one. Talking isn't a move and doesn't stop the clock.
 
-Each player may have ten remarks passed on in a turn, whoever's turn it is. Both counts start afresh with
-each move that's played, and with each duel. A further remark gets "You've said enough for this turn, so
-that wasn't passed on."
-
-A remark of over 60 bytes reaches your rival as several lines, broken after a space where there is one.
-Each begins `Your rival says: ` and fits in 80 columns, so none can pass for the server's own, though a
-terminal under 80 columns may still wrap a remark. They count as one remark, and `You say` stays one line.
-
-If your rival has fallen far behind in reading, or the server is shutting down, you're told "Your rival
-isn't listening just now, so that wasn't passed on." That keeps a flood of remarks from cutting them
-off. It relies on the system to report what a socket has yet to deliver, as Linux and macOS do.
+Each player may have ten remarks passed on in a turn. Both counts start afresh with each move that's
+played, and with each duel. You're told when a remark isn't passed on, and it then doesn't count. There's
+no way to mute a rival.
 
 ## Playing the computer
 
 `solo [easy|hard] [outside|center]` starts a duel at once. The end is yours, and the defaults are easy
 and outside. The computer plays by the same rules, and knows only what its own board has shown it and
-what `rules` says. If someone is waiting on a plain `play` when your duel ends, you're told.
+what `rules` says. However your duel ends, you're then told if someone is waiting on a plain `play`, but
+never of those who gave a word.
 
 **Easy** knits its mitten if the next row is all in sight and would match, or else its hat on the same
 terms. Otherwise it winds off all that it sees.
@@ -82,120 +109,72 @@ Hard won 18,456 of 20,000 drawn duels against easy, half from each end, which is
 thinks for about 0.2 ms a move. With a hundred people playing it at once, the slowest reply that was
 measured took 36 ms.
 
+## Running a server
+
+Duels are kept in memory, and end when the server stops. It takes one connection for each 256 KB of its
+memory, which `STET_MEMORY` can limit.
+
+Outside a duel, a connection that's silent for 30 minutes is closed, even if it's waiting for a rival. The
+30 minutes start afresh when its duel ends, however it ends. A full server turns newcomers away, and never
+drops anyone to make room. **So connections that never type can hold every place for 30 minutes.**
+
+To keep a flood of remarks from cutting a player off, the server relies on the system to report what a
+socket has yet to deliver, as Linux and macOS do.
+
 ## What's proved
 
-The proofs cover the rules of a duel, the computer's choice of move, and the *hall*, which is the part
-of the server that pairs players and runs their duels. They don't rule out a panic in the hall.
+`stet prove` checks these for every input. They're about the rules of a duel, the computer, and the *hall*,
+which pairs players and runs their duels. Here you're "told" something once the hall has queued it for you.
 
-Below, you're "told" something once the hall has put a *notice* of it in your *outbox*. Putting that
-into words, apart from splitting a remark, and sending it are only tested. So are reading your commands,
-and keeping other clients from cutting off your connection, which would forfeit your duel.
-
-**The yarn**
-- Garments, waste and ball always add up to the original length, with every stitch in its original
-  order. The colors that are laid out at the end are the ones that were dealt, and the three counts
-  under them add up. How the total is split among those counts is only tested.
-- Unraveling puts back the exact colors, so that you'll pull them again in the same order.
-
-**Pairing**
-- `play` seats you with whoever is waiting on your word, who gets the outside. If nobody is, you wait
-  where the next player with that word will find you.
-- Nobody is in two duels, or is paired with themselves.
-- Nothing that a player does outside your duel changes it, or drops you from the waiting list
-  without a rival.
-
-**Moves**
-- A move is accepted exactly when the rules allow it, and does what was asked for: that garment's
-  row, that many stitches of waste, or that many pieces back on the ball, for one of your three
-  unravels. Which reason a refusal gives is only tested.
-- Turns alternate, and a refused move changes neither the duel nor its clock. No move touches your
-  rival's work, or another duel.
-- The knitter whose turn it is always has a move, and a duel can last only a bounded number of moves.
-
-**Scores**
-- A row matches exactly when every stitch has an allowed color. A garment earns the points in the
-  table above for just the stripes whose two rows are knitted and match, and its bonus just when all
-  of them do. Your total, on either board and in the outcome, is the sum over your own patterns.
-- When the ends meet, the higher total wins, and a tie goes to the center.
-- If you resign, leave or run out of time, a rival who's a person is told that they've won. Unless
-  you've left, you're told that you've lost. Noticing a hang-up is only tested.
-- Each turn's deadline is five minutes after it begins, and no `look` or `play` moves it. The hall
-  calls time only when the time that it's given has reached the deadline. Watching the clock is only
-  tested.
-
-**Shutting down**
-- A command, a hang-up or the clock starts a duel, plays a move or ends a duel only if the server was last
-  found not to be shutting down. That this was found just beforehand is only tested, and so is sending an
-  earlier verdict ahead of the goodbye.
-
-**Secrets**
-- Your board shows nothing of the ball's colors beyond your next six stitches. Of your rival's patterns
-  and work, it gives away only their score and how much yarn they've taken. Whether your move is
-  refused, and why, follows from your board alone.
-- After a move, both players are told just the move, their own board and any outcome. After a refusal,
-  your rival is told nothing.
-- You're shown only your own board, and an outcome only once your duel is over. That's proved of the
-  one function that adds notices to an outbox today, and not that every notice has to go through it.
-- Each knitter's patterns come from a separate draw. That the draws are random is only tested.
-
-**Remarks**
-- A remark changes no board, no turn and no clock, in any duel, and nobody's seat or wait.
-- If it's passed on, just you and your present rival are told, with the same text and in order with
-  your moves. If it isn't, you alone are told why not.
-- In a duel between people, it's passed on unless your rival was found not to be listening, or has 16
-  notices in their outbox, or has been told ten of your remarks in this turn. Finding out whether they're
-  listening is only tested.
-- You're told at most ten of your rival's remarks between one move, or a duel's start, and the next. That
-  goes by a count that's kept by the one function that adds notices. It's proved that it starts afresh
-  when you're told of a move or a start, and only tested that nothing else resets it.
-- A remark that's read from a line is never empty, and has no control character, counting U+2028 to
-  U+202E and U+2066 to U+2069. That it's just what you typed is only tested.
-- A remark is split into parts of at most 60 bytes, which join up to the whole of it. Where the breaks
-  fall, and marking each part as your rival's, are only tested.
-
-**The computer**
-- `solo` seats you at the end and the level that you asked for, and it's then your turn. It changes no
-  other player and no other duel. The rules above hold in your duel as in any other.
-- Given its board, the computer always comes up with a move, without a panic, and the duel accepts it.
-  Easy's is the one described above. How well hard plays, and how fast, is only tested.
-- When your move is played and doesn't end the duel, the computer makes exactly one before anything
-  else can happen. You're told of just those two moves and any ending. A refused move or a `look`
-  gives it no turn.
-- It starts out knowing only its level and its end. Each move, and all that it remembers, follow from
-  what it knew and from its own board, with no clock and no dice. That hard assumes no more of the
-  yarn than `rules` says isn't proved.
-- The computer is kept only inside its duel, and no duel is kept once its players have gone.
-- A solo duel's verdict is followed by the line about someone waiting exactly when someone is waiting
-  on a plain `play`.
+- **Yarn.** Garments, waste and ball always add up to the strand that was dealt, in its original order, and
+  those are the colors that are laid out at the end. Unraveling puts back the exact colors.
+- **Pairing.** `play` seats you with whoever is waiting on your word, or else has you wait. Nobody is in two
+  duels or plays themselves, and no command from outside your duel changes it.
+- **Moves.** A move is accepted exactly when the rules allow it, and does what was asked. Turns alternate,
+  no move touches your rival's work, and a refused move changes neither the duel nor its clock. There's
+  always a move to make, and a duel has a bounded number of them.
+- **Scores.** A stripe scores exactly when both its rows are knitted and match, and the points are those
+  above. When the ends meet the higher total wins, and a tie goes to the center.
+- **Forfeits.** A player who resigns, leaves the hall or has time called on them loses. A turn's deadline is
+  five minutes after it begins, and the hall calls time only when it's given a time that has reached that.
+- **Secrets.** Your board has none of the ball's colors beyond your next six stitches. Of your rival's
+  patterns and work, it has only their score and how much yarn they've taken. A refusal gives away nothing
+  more, and your rival isn't told of it. After a move, you're told just the move, your own board and any
+  ending.
+- **Remarks.** A remark changes no duel, and only you and your present rival are told it, in order with your
+  moves. It's passed on unless the hall finds that they aren't listening, or have 16 things queued, or by
+  its count have had ten of yours in this turn. It has no control character, and its parts are at most 60
+  bytes and join up to the whole.
+- **The computer.** `solo` gives you the end and the level that you asked for. The computer answers each move
+  that doesn't end the duel with exactly one legal move, which follows from its level, its end and the boards
+  that it has been shown. Easy's is the one described above. No duel is kept once its players have gone.
+- **Shutting down.** A command, a hang-up or the clock starts, moves or ends a duel only if the server was last
+  found not to be shutting down.
 
 ## What's only tested
 
-Everything around those rules: reading commands, the shape of the deal, the timers, the rest of a
-shutdown, putting notices into words, marking where each stitch went, and sending each outbox to its own
-connection.
+`stet test --scripts` checks the rest. The scenes in src/scenes/ run the server on a simulated network and
+clock, and the scripts in test/ run the built server on real sockets.
 
-- Whole duels, both random and careful, are played on a simulated network and replayed in a plain
-  model. So are solo duels, at both levels and from both ends.
-- For secrecy on the wire, the same lines are typed in pairs of deals that differ in one random
-  draw. Each player has to hear the very same bytes, until the rules let them see a difference. How
+- **Lines in and out.** Reading commands, putting what you're told into words and sending it are tested. That
+  includes the reason for a refusal, and the marks and counts under the strand. Whole duels, between people
+  and against the computer, have to agree with a separate, plain model.
+- **The deal.** The tests check its bands, and that the two players' patterns are drawn at random and apart.
+- **Secrets on the wire.** The same lines are typed in deals that differ in one draw. Each player has to hear
+  the same bytes, and the computer has to make the same moves, until the rules show them a difference. How
   long a reply takes isn't compared.
-- In such pairs of deals, the computer has to make the same moves until it's shown a difference.
-- Hard has to win 800 of 1,000 duels against easy, and to gamble and unravel at times.
-- Generated runs of requests from four players check that the hall doesn't panic or pile up notices.
-- A player who is flooded with remarks in every turn, and reads none, has to keep their connection and
-  be able to play the duel out, and then hears just those that were passed on. A script tries that on real
-  sockets too. Two players who talk at once, and keep reading, have to hear all ten of each other's remarks.
-- Generated remarks have to arrive as marked lines that fit in 80 columns, broken where the rule says.
-- After every kind of ending, a silent player has to be kept for 30 minutes, and then closed.
-- When a shutdown comes as a duel ends, both players have to hear the verdict or neither. That's tried in
-  simulated races, with a player who is behind in reading, and by a script that stops the built server.
-- A script plays a hundred duels of about the greatest length at once on the built server, and then a
-  hundred against hard beside a duel between people. Another fills it with clients who never read, and
-  checks that the duels beside them go on. A third takes every place, and checks that newcomers displace
-  nobody.
-
-## What's checked as it runs
-
-The hall checks that a player or a duel that it looks up exists, that a duel isn't over when it's
-forfeited, and that it is over when its outcome is told. If such a check fails, it panics, and that
-change to the hall is dropped.
+- **Timers and hang-ups.** Watching a turn's clock, the 30 minutes and noticing a hang-up are tested, the
+  timers in simulated time alone.
+- **Remarks.** The tests check that a remark is just what was typed, where its lines break and that each is
+  marked. They also cover finding out whether a rival is listening, waiting for one who is busy, and that
+  nothing but a move or a new duel resets the count of ten.
+- **Hard's play.** It has to win 800 of 1,000 drawn duels against easy, half from each end, and to gamble on
+  its scarf and unravel at times. Its speed was only measured, and that it assumes no more of the yarn than
+  `rules` says isn't proved.
+- **Shutdowns.** When one comes as a duel ends, both players have to hear the verdict or neither, ahead of the
+  goodbye.
+- **Other clients.** Duels have to go on through floods of remarks, and beside clients who never read. The
+  scripts also take every place, send huge input, and play a hundred of the longest duels at once.
+- **Panics.** The proofs don't rule out a panic in the hall, so generated runs of four players look for one.
+  The hall checks as it runs that what it looks up exists, and that a duel ends only once. If a check fails,
+  that change to the hall is dropped.
