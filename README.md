@@ -142,9 +142,9 @@ which pairs players and runs their duels. Here you're "told" something once the 
   more, and your rival isn't told of it. After a move, you're told just the move, your own board and any
   ending.
 - **Remarks.** A remark changes no duel, and only you and your present rival are told it, in order with your
-  moves. It's passed on unless the hall finds that they aren't listening, or have 16 things queued, or by
-  its count have had ten of yours in this turn. It has no control character, and its parts are at most 60
-  bytes and join up to the whole.
+  moves. In a duel between people, it's passed on unless they were found not to be listening, have 16 things
+  queued, or by the hall's count have had ten of yours in this turn. It has no control character, and its
+  parts are at most 60 bytes and join up to the whole.
 - **The computer.** `solo` gives you the end and the level that you asked for. The computer answers each move
   that doesn't end the duel with exactly one legal move, which follows from its level, its end and the boards
   that it has been shown. Easy's is the one described above. No duel is kept once its players have gone.
@@ -159,7 +159,7 @@ clock, and the scripts in test/ run the built server on real sockets.
 - **Lines in and out.** Reading commands, putting what you're told into words and sending it are tested. That
   includes the reason for a refusal, and the marks and counts under the strand. Whole duels, between people
   and against the computer, have to agree with a separate, plain model.
-- **The deal.** The tests check its bands, and that the two players' patterns are drawn at random and apart.
+- **The deal.** The tests check its bands, and that the two players' patterns are no guide to each other.
 - **Secrets on the wire.** The same lines are typed in deals that differ in one draw. Each player has to hear
   the same bytes, and the computer has to make the same moves, until the rules show them a difference. How
   long a reply takes isn't compared.
@@ -176,5 +176,5 @@ clock, and the scripts in test/ run the built server on real sockets.
 - **Other clients.** Duels have to go on through floods of remarks, and beside clients who never read. The
   scripts also take every place, send huge input, and play a hundred of the longest duels at once.
 - **Panics.** The proofs don't rule out a panic in the hall, so generated runs of four players look for one.
-  The hall checks as it runs that what it looks up exists, and that a duel ends only once. If a check fails,
-  that change to the hall is dropped.
+  The hall checks as it runs that what it looks up exists, that a duel isn't over when it's forfeited, and
+  that it is over when its outcome is told. If a check fails, that change to the hall is dropped.
